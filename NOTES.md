@@ -1,0 +1,16 @@
+# Notes
+
+## Open questions
+- Is the grid flat? The spec speaks of rectangles, so it has two dimensions and four facings. A game
+  with floors can lay them side by side.
+- Does a wire have a color or a socket? The spec names none, so a wire is just its two ends.
+- What is "work"? It's taken to be one unit for each byte pasted, each cell of the grid, each cell
+  that a rectangle, repeat or mirror covers, and each wire.
+
+## Rules that must always hold
+1. My friend gets exactly what I built: every part, every direction and every wire.
+2. A repeat or a mirror is in my code only if the code would be longer without it.
+3. A code that's over my cell limit or my work limit is refused before any grid is built.
+4. Nothing that I paste can crash or hang my game.
+5. A code that was mistyped or cut short in the chat is refused.
+6. The parts list says exactly how many of each part the building takes.
