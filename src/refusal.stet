@@ -1,0 +1,9 @@
+// Why a pasted code was refused.
+pub table Refusal | message: Str {
+  not_a_code      | "that isn't a blueprint code"
+  unknown_version | "that code is from another version of the game"
+  damaged         | "that code was cut short or mistyped"
+  malformed       | "that code doesn't describe a building"
+  too_many_cells  | "that building has too many cells"
+  too_much_work   | "that code would take too much work to expand"
+}
