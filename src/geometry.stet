@@ -1,0 +1,40 @@
+// Sizes and rectangles. Cells are numbered in reading order: west to east, then north to south.
+
+pub const max_side = 0xffff
+
+// A coordinate or a length, in cells.
+pub type Side = Int where 0 <= it <= max_side
+pub type Area = Int where 0 <= it <= max_side * max_side
+
+pub data Extent { width: Side, height: Side }
+pub data Rect { x: Side, y: Side, width: Side, height: Side }
+
+pub fn Extent.area(self) -> Area { @width * @height }
+
+pub fn Extent.index(self, x: Int, y: Int) -> Area {
+  require 0 <= x < @width, 0 <= y < @height
+
+  claim result < @area()
+
+  y * @width + x
+}
+
+// Returns the x and y of the cell with this number.
+pub fn Extent.locate(self, index: Int) -> (Side, Side) {
+  require 0 <= index < @area()
+
+  claim result.0 < @width, result.1 < @height
+
+  (index % @width, index / @width)
+}
+
+// Whether the rectangle has at least one cell, and none outside the grid.
+pub fn Extent.holds(self, rect: Rect) -> Bool {
+  rect.x < rect.right() <= @width and rect.y < rect.bottom() <= @height
+}
+
+pub fn Rect.area(self) -> Area { @width * @height }
+
+// The first column and the first row past the rectangle.
+pub fn Rect.right(self) -> Int { @x + @width }
+pub fn Rect.bottom(self) -> Int { @y + @height }

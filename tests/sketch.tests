@@ -1,0 +1,19 @@
+// Buildings drawn as text, for the other tests.
+
+import /src/building { Building, Facing, Part }
+
+// "." is empty, and "^", ">", "v" and "<" are a belt that faces that way. Any other character is a
+// part whose kind is its ASCII code, and which faces north.
+pub fn symbol(byte: u8) -> Part? {
+  if byte == '.' { return none }
+  if "^>v<".bytes.find(byte) is some(turn) { return Part { kind: 1, facing: Facing.all[turn] } }
+  Part { kind: byte, facing: :north }
+}
+
+pub fn sketch(rows: [Str]) -> Building {
+  Building {
+    width: u16(rows[0].size),
+    height: u16(rows.size),
+    cells: rows.flat_map(row => row.bytes.map(byte => symbol(byte))),
+  }
+}
