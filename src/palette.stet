@@ -1,6 +1,6 @@
 // Numbers the parts that one building uses, so that a code spells out each kind only once.
 
-import ./building { Part }
+import ./building { Facing, Part }
 
 // 0 for an empty cell, or 1 more than a position in a palette.
 pub type Tile = u32
@@ -13,3 +13,14 @@ pub data Palette { parts: List<Part> }
 pub fn Palette.cell(self, tile: Tile) -> Part? {
   if tile == empty { none } else { @parts[tile - 1] }
 }
+
+// A part as one number, which sorts as a palette does.
+pub type PartKey = Int where 0 <= it < 4 << 32
+
+pub fn key_of(part: Part) -> PartKey {
+  claim part_of(result) == part
+
+  Int(part.kind) * 4 + Int(part.facing)
+}
+
+pub fn part_of(key: PartKey) -> Part { Part { kind: u32(key / 4), facing: Facing.all[key % 4] } }

@@ -1,0 +1,31 @@
+# The format of a code
+A code is `BP`, the version `1`, a body and a checksum. It has only ASCII letters and digits.
+
+## Numbers
+The body is a series of numbers. The letters `a` to `z` and `A` to `Z` are 0 to 51, and decimal
+digits before a letter add that many 52s. So `c` is 2, and `10c` is 522. None is above 2^40.
+
+The checksum is zlib's CRC-32 of all that comes before it, as six letters in base 52, lowest first.
+
+## The body
+1. The width and the height, each up to 65,535.
+2. The palette.
+3. The fills.
+
+Each list starts with how many entries it has. Cell (x, y) has the number `y * width + x`.
+
+### The palette
+Each entry is a part's key, `kind * 4 + facing`, where north, east, south and west are 0 to 3. The
+keys rise, and each is written as how many keys it skips. There are no more entries than cells.
+
+A *tile* is 0 for an empty cell, 1 for the palette's first entry, and so on.
+
+### Fills
+The grid starts empty. Each fill paints a rectangle with one tile, over whatever was there. Fills
+are in order of their first cells, and `skip` is how many cells lie between one's first cell and
+that of the fill before.
+
+    placement = skip * 4 + (1 if the width is given) + (2 if the height is given)
+
+If that's 0, the fill is just its tile. Otherwise it's the palette's size plus the placement, the
+width and the height if they're given, and the tile. A side that isn't given is 1.

@@ -1,0 +1,42 @@
+import /tests/forge { forge }
+
+test "a palette and each shape of fill, worked by hand" {
+  plan = Plan {
+    extent: Extent { width: 5, height: 4 },
+    palette: Palette { parts: [Part { kind: 1, facing: :east }, Part { kind: 2, facing: :north }] },
+    fills: [
+      Fill { rect: Rect { x: 0, y: 0, width: 5, height: 4 }, tile: 2 },
+      Fill { rect: Rect { x: 1, y: 0, width: 1, height: 1 }, tile: 1 },
+      Fill { rect: Rect { x: 1, y: 1, width: 3, height: 1 }, tile: 0 },
+      Fill { rect: Rect { x: 2, y: 1, width: 1, height: 2 }, tile: 1 },
+      Fill { rect: Rect { x: 4, y: 3, width: 1, height: 1 }, tile: 0 },
+    ],
+  }
+
+  code = forge([5, 4] + [2, 5, 2] + [5] + [5, 5, 4, 2] + [1] + [19, 3, 0] + [4, 2, 1] + [46, 0])
+  expect write(plan) == code
+  expect read(code) == plan
+}
+
+test "the largest kind fits in a palette, and a larger one is malformed" {
+  expect read(forge([1, 1, 1, (4 << 32) - 1, 0])).palette.parts
+    == [Part { kind: 0xffff_ffff, facing: :west }]
+  expect read(forge([1, 1, 1, 4 << 32, 0])) fails :malformed
+}
+
+test "a fill has to stay inside the grid and the palette" {
+  start = [2, 2, 1, 0, 1]
+  expect read(forge(start + [4, 2, 2, 1])).fills.size == 1
+
+  expect read(forge(start + [4, 3, 2, 1])) fails :malformed  // Too wide.
+  expect read(forge(start + [4, 2, 3, 1])) fails :malformed  // Too tall.
+  expect read(forge(start + [4, 0, 2, 1])) fails :malformed  // No cells.
+  expect read(forge(start + [4, 2, 2, 2])) fails :malformed  // No such tile.
+  expect read(forge(start + [17, 1])) fails :malformed       // Past the last cell.
+}
+
+test "a body has to hold just what its counts say" {
+  expect read(forge([2, 2, 0, 1 << 40])) fails :malformed
+  expect read(forge([2, 2, 0, 0, 0])) fails :malformed
+  expect read(forge([65_536, 1, 0, 0])) fails :malformed
+}
