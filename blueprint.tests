@@ -1,0 +1,43 @@
+import /tests/forge { forge }
+import /tests/sketch { sketch }
+
+const roomy = Limits { max_cells: 1 << 16, max_work: 1 << 20 }
+
+// A grid of this size that's painted all over with belts, again and again.
+fn repainted(width: Int, height: Int, coats: Int) -> List<u8> {
+  var numbers: List<Int> = [width, height, 1, 4, coats]
+  for coat in 0..coats { numbers.extend([4, width - coat, height, 1]) }
+  forge(numbers)
+}
+
+test "decoding gives the grid and its parts list" {
+  expect decode(repainted(3, 2, 1), roomy)
+    == Decoded { building: sketch(["^^^", "^^^"]), parts: [PartCount { kind: 1, count: 6 }] }
+}
+
+test "a code is accepted exactly up to each limit" {
+  code = repainted(3, 2, 2)
+  work = code.size + 6 + 6 + 4
+  expect decode(code, Limits { max_cells: 6, max_work: work }).building.cells.size == 6
+  expect decode(code, Limits { max_cells: 5, max_work: work }) fails :too_many_cells
+  expect decode(code, Limits { max_cells: 6, max_work: work - 1 }) fails :too_much_work
+}
+
+test "a short code for a vast grid is refused" {
+  expect decode(repainted(65_535, 65_535, 1), roomy) fails :too_many_cells
+}
+
+test "a code that paints a small grid over and over is refused" {
+  expect decode(repainted(256, 256, 100), roomy) fails :too_much_work
+}
+
+test "a paste that's longer than the work limit isn't even read" {
+  expect decode("see you at 8", Limits { ..roomy, max_work: 11 }) fails :too_much_work
+  expect decode("see you at 8", Limits { ..roomy, max_work: 12 }) fails :not_a_code
+}
+
+test "a negative limit refuses everything" {
+  limit = each(-1, Int.min_value())
+  expect decode(repainted(1, 1, 0), Limits { ..roomy, max_cells: limit }) fails :too_many_cells
+  expect decode(repainted(1, 1, 0), Limits { ..roomy, max_work: limit }) fails :too_much_work
+}
