@@ -1,6 +1,7 @@
 // Turns a building into a short code for chat, and safely expands the codes that friends paste.
 
 import ./src/building { Building, PartCount, is_parts_list, parts_list }
+import ./src/encoder
 import ./src/format
 import ./src/plan { Plan }
 import ./src/refusal { Refusal }
@@ -17,6 +18,33 @@ pub data Decoded {
   building: Building,
   // How many parts there are of each kind, from the lowest kind to the highest.
   parts: List<PartCount>,
+}
+
+// Why a building can't be encoded.
+pub type Flaw =
+  // There aren't width * height cells.
+  | wrong_cell_count
+  // The wire at this position in the list doesn't have a part at both ends.
+  | loose_wire(Int)
+
+const no_limits = Limits { max_cells: Int.max_value(), max_work: Int.max_value() }
+
+// Returns a building's code, which has only ASCII letters and digits.
+export fn encode(building: Building) -> Text fails Flaw {
+  claim if succeeds { restores(result, building) }
+
+  if building.cells.size != Int(building.width) * building.height { fail :wrong_cell_count }
+
+  code = format.write(encoder.plan_for(building)).into_text() else panic("a code is ASCII")
+
+  // The searches aren't proved, so each code is tried before a friend can get it.
+  if not restores(code, building) { panic("the code doesn't restore its building") }
+  code
+}
+
+fn restores(code: Str, building: Building) -> Bool {
+  decoded = decode(code, no_limits) catch _ { return false }
+  decoded.building == building
 }
 
 // Expands a pasted code, which may be any bytes at all.

@@ -1,3 +1,4 @@
+import ./src/building { Part }
 import /tests/forge { forge }
 import /tests/sketch { sketch }
 
@@ -40,4 +41,22 @@ test "a negative limit refuses everything" {
   limit = each(-1, Int.min_value())
   expect decode(repainted(1, 1, 0), Limits { ..roomy, max_cells: limit }) fails :too_many_cells
   expect decode(repainted(1, 1, 0), Limits { ..roomy, max_work: limit }) fails :too_much_work
+}
+
+test "any grid is restored" (cells: List<Part?>, width: u8) {
+  height = if width == 0 { cells.size } else { cells.size / width }
+  building = Building { width, height: u16(height), cells: cells[..height * width] }
+  expect decode(encode(building), roomy).building == building
+}
+
+test "the longest row and the longest column are restored" {
+  (width, height) = each((65_535, 1), (1, 65_535))
+  var cells = List<Part?>.filled(65_535, Part { kind: 0, facing: :south })
+  cells[65_534] = Part { kind: 0xffff_ffff, facing: :west }
+  building = Building { width: u16(width), height: u16(height), cells }
+  expect decode(encode(building), roomy).building == building
+}
+
+test "a grid with too few or too many cells isn't encoded" {
+  expect encode(Building { ..sketch(["##", "##"]), height: each(1, 3) }) fails :wrong_cell_count
 }

@@ -38,3 +38,25 @@ pub fn Rect.area(self) -> Area { @width * @height }
 // The first column and the first row past the rectangle.
 pub fn Rect.right(self) -> Int { @x + @width }
 pub fn Rect.bottom(self) -> Int { @y + @height }
+
+pub type Edge = left | top | right | bottom
+
+// Returns the line of cells that lies along the outside of an edge, or none at the grid's border.
+pub fn Extent.strip_beside(self, rect: Rect, edge: Edge) -> Rect? {
+  match edge {
+    :left if rect.x > 0 => Rect { ..rect, x: rect.x - 1, width: 1 }
+    :top if rect.y > 0 => Rect { ..rect, y: rect.y - 1, height: 1 }
+    :right if rect.right() < @width => Rect { ..rect, x: rect.right(), width: 1 }
+    :bottom if rect.bottom() < @height => Rect { ..rect, y: rect.bottom(), height: 1 }
+    else => none
+  }
+}
+
+pub fn Rect.of_cell(x: Side, y: Side) -> Rect { Rect { x, y, width: 1, height: 1 } }
+
+// Returns the smallest rectangle that holds both.
+pub fn Rect.joined(self, other: Rect) -> Rect {
+  x = min(@x, other.x)
+  y = min(@y, other.y)
+  Rect { x, y, width: max(@right(), other.right()) - x, height: max(@bottom(), other.bottom()) - y }
+}

@@ -1,0 +1,24 @@
+// A building's cells as tiles, which is the form that the encoder searches.
+
+import ./building { Building }
+import ./geometry { Extent }
+import ./palette { Palette, PartKey, Tile, empty, key_of, part_of }
+
+pub data Grid { extent: Extent, palette: Palette, tiles: List<Tile> }
+
+pub fn Grid.of(building: Building) -> Grid {
+  var used = Set<PartKey>()
+  for cell in building.cells {
+    if cell is some(part) { used.add(key_of(part)) }
+  }
+
+  keys = used.keys().sorted()
+  Grid {
+    extent: Extent { width: building.width, height: building.height },
+    palette: Palette { parts: keys.map(key => part_of(key)) },
+    tiles: building.cells.map(cell => {
+      part = cell else return empty
+      Tile(keys.partition_point(key => key <= key_of(part)))
+    }),
+  }
+}
