@@ -4,6 +4,7 @@ A code is `BP`, the version `1`, a body and a checksum. It has only ASCII letter
 ## Numbers
 The body is a series of numbers. The letters `a` to `z` and `A` to `Z` are 0 to 51, and decimal
 digits before a letter add that many 52s. So `c` is 2, and `10c` is 522. None is above 2^40.
+A *signed* number 0, -1, 1, -2, 2… is written as 0, 1, 2, 3, 4…
 
 The checksum is zlib's CRC-32 of all that comes before it, as six letters in base 52, lowest first.
 
@@ -11,6 +12,7 @@ The checksum is zlib's CRC-32 of all that comes before it, as six letters in bas
 1. The width and the height, each up to 65,535.
 2. The palette.
 3. The fills.
+4. The wires.
 
 Each list starts with how many entries it has. Cell (x, y) has the number `y * width + x`.
 
@@ -29,3 +31,8 @@ that of the fill before.
 
 If that's 0, the fill is just its tile. Otherwise it's the palette's size plus the placement, the
 width and the height if they're given, and the tile. A side that isn't given is 1.
+
+### Wires
+A wire is two signed differences between cell numbers. Its `offset` is from the start of the wire
+before (or from cell 0) to its own start, and its `span` is from there to its end. Both ends have to
+be on parts.

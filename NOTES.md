@@ -14,3 +14,7 @@
 4. Nothing that I paste can crash or hang my game.
 5. A code that was mistyped or cut short in the chat is refused.
 6. The parts list says exactly how many of each part the building takes.
+
+## Other rules
+- A wire may be doubled, or join a part to itself.
+- A grid may have no cells. Empty margins are kept, and not trimmed.

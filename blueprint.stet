@@ -10,7 +10,7 @@ pub data Limits {
   // The most cells that the grid may have, counting empty ones.
   max_cells: Int,
   // The most work that a code may take. A unit of work is a byte that was pasted, a cell of the
-  // grid, or a cell that a rectangle covers.
+  // grid, a cell that a rectangle covers, or a wire.
   max_work: Int,
 }
 
@@ -34,6 +34,7 @@ export fn encode(building: Building) -> Text fails Flaw {
   claim if succeeds { restores(result, building) }
 
   if building.cells.size != Int(building.width) * building.height { fail :wrong_cell_count }
+  if building.find_loose_wire() is some(position) { fail :loose_wire(position) }
 
   code = format.write(encoder.plan_for(building)).into_text() else panic("a code is ASCII")
 

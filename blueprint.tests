@@ -1,6 +1,7 @@
-import ./src/building { Part }
+import ./src/building { Part, Wire }
+import ./src/numerals { zigzag }
 import /tests/forge { forge }
-import /tests/sketch { sketch }
+import /tests/sketch { sketch, wire }
 
 const roomy = Limits { max_cells: 1 << 16, max_work: 1 << 20 }
 
@@ -8,7 +9,7 @@ const roomy = Limits { max_cells: 1 << 16, max_work: 1 << 20 }
 fn repainted(width: Int, height: Int, coats: Int) -> List<u8> {
   var numbers: List<Int> = [width, height, 1, 4, coats]
   for coat in 0..coats { numbers.extend([4, width - coat, height, 1]) }
-  forge(numbers)
+  forge(numbers + [0])
 }
 
 test "decoding gives the grid and its parts list" {
@@ -59,4 +60,26 @@ test "the longest row and the longest column are restored" {
 
 test "a grid with too few or too many cells isn't encoded" {
   expect encode(Building { ..sketch(["##", "##"]), height: each(1, 3) }) fails :wrong_cell_count
+}
+
+test "wires keep their order and direction, even if they're doubled or loop back" {
+  wires: List<Wire> = [wire(2, 1, 0, 0), wire(0, 0, 2, 1), wire(0, 0, 2, 1), wire(2, 0, 2, 0)]
+  building = Building { ..sketch(["s.l", "..l"]), wires }
+  expect decode(encode(building), roomy).building == building
+}
+
+test "a building with a loose wire isn't encoded" {
+  loose = each(wire(0, 0, 1, 0), wire(3, 0, 0, 0), wire(0, 0, 0, 65_535))
+  expect encode(Building { ..sketch(["s.l"]), wires: [wire(0, 0, 2, 0), loose] }) fails :loose_wire(
+    1
+  )
+}
+
+test "a code with a loose wire is malformed" {
+  // There are three cells in a row, and the first two have parts.
+  start = [3, 1, 1, 4, 2, 1, 1]
+  expect decode(forge(start + [1, 0, 2]), roomy).building.wires == [wire(0, 0, 1, 0)]
+
+  span = each(-1, 2, 3, 1 << 39)
+  expect decode(forge(start + [1, 0, zigzag(span)]), roomy) fails :malformed
 }

@@ -6,10 +6,11 @@
 import ./building { Part }
 import ./envelope
 import ./geometry { Extent, Rect, max_side }
-import ./numerals { Reader }
+import ./numerals { Reader, unzigzag, zigzag }
 import ./palette { Palette, PartKey, key_of, part_of }
 import ./plan { Fill, Plan }
 import ./refusal { Refusal }
+import ./wiring { Hop, Step }
 
 pub fn write(plan: Plan) -> List<u8> {
   var body = List<u8>()
@@ -17,6 +18,7 @@ pub fn write(plan: Plan) -> List<u8> {
   numerals.write(edit body, plan.extent.height)
   write_palette(edit body, plan.palette)
   write_fills(edit body, plan)
+  write_wiring(edit body, plan.wiring)
   envelope.seal(body)
 }
 
@@ -29,8 +31,9 @@ pub fn read(pasted: [u8]) -> Plan fails Refusal {
   extent = Extent { width, height }
   palette = read_palette(edit reader, extent)
   fills = read_fills(edit reader, extent, u32(palette.parts.size))
+  wiring = read_wiring(edit reader)
   if not reader.rest.is_empty() { fail :malformed }
-  Plan { extent, palette, fills }
+  Plan { extent, palette, fills, wiring }
 }
 
 fn write_palette(edit out: List<u8>, palette: Palette) {
@@ -102,6 +105,26 @@ fn read_fills(edit reader: Reader, extent: Extent, last_tile: u32) -> List<Fill>
   }
 
   fills
+}
+
+fn write_wiring(edit out: List<u8>, hops: [Hop]) {
+  numerals.write(edit out, hops.size)
+  for hop in hops {
+    numerals.write(edit out, zigzag(hop.offset))
+    numerals.write(edit out, zigzag(hop.span))
+  }
+}
+
+fn read_wiring(edit reader: Reader) -> List<Hop> fails Refusal {
+  var hops = List<Hop>()
+  count = reader.number()
+  for _ in 0..count {
+    offset = Step.of(unzigzag(reader.number())) else fail :malformed
+    span = Step.of(unzigzag(reader.number())) else fail :malformed
+    hops.push(Hop { offset, span })
+  }
+
+  hops
 }
 
 // Returns the rectangle of this size whose first cell is the given one, if it's inside the grid.

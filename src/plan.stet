@@ -3,6 +3,8 @@
 import ./building { Building }
 import ./geometry { Extent, Rect }
 import ./palette { Palette, Tile, empty }
+import ./refusal { Refusal }
+import ./wiring { Hop }
 
 pub data Fill { rect: Rect, tile: Tile }
 
@@ -11,6 +13,7 @@ pub data Plan {
   palette: Palette,
   // In reading order of their first cells. A later one paints over an earlier one.
   fills: List<Fill> = [],
+  wiring: List<Hop> = [],
 }
 
 // Whether every instruction stays inside the grid and the palette.
@@ -20,20 +23,26 @@ pub spec fn Plan.is_in_bounds(self) -> Bool {
   }
 }
 
-// How many cells `expand` writes. Fills may overlap, so this can be far more than the grid has.
+// How many cells and wires `expand` writes. Fills may overlap, so the grid's size doesn't bound it.
 pub fn Plan.work(self) -> i128 {
-  i128(@extent.area()) + @fills.sum(fill => i128(fill.rect.area()))
+  i128(@extent.area()) + @fills.sum(fill => i128(fill.rect.area())) + @wiring.size
 }
 
-pub fn Plan.expand(self) -> Building {
+pub fn Plan.expand(self) -> Building fails Refusal {
   proved require @is_in_bounds()
 
+  wires = wiring.from_hops(@wiring, @extent)
   tiles = paint(@extent, @fills)
-  Building {
+  building = Building {
     width: u16(@extent.width),
     height: u16(@extent.height),
     cells: tiles.map(tile => @palette.cell(tile)),
+    wires,
   }
+
+  // The game will look up the part at each end of a wire, so there has to be one.
+  if building.find_loose_wire() is not none { fail :malformed }
+  building
 }
 
 fn paint(extent: Extent, fills: [Fill]) -> List<Tile> {

@@ -1,6 +1,6 @@
 // Buildings drawn as text, for the other tests.
 
-import /src/building { Building, Facing, Part }
+import /src/building { Building, Facing, Part, Point, Wire }
 
 // "." is empty, and "^", ">", "v" and "<" are a belt that faces that way. Any other character is a
 // part whose kind is its ASCII code, and which faces north.
@@ -16,4 +16,8 @@ pub fn sketch(rows: [Str]) -> Building {
     height: u16(rows.size),
     cells: rows.flat_map(row => row.bytes.map(byte => symbol(byte))),
   }
+}
+
+pub fn wire(from_x: Int, from_y: Int, to_x: Int, to_y: Int) -> Wire {
+  Wire { from: Point { x: u16(from_x), y: u16(from_y) }, to: Point { x: u16(to_x), y: u16(to_y) } }
 }
