@@ -1,0 +1,21 @@
+#!/bin/sh
+# Builds the library for C, and runs the C tests and the demo against it.
+set -eu
+
+stet build --lib c blueprint.stet -o dist
+for program in tests demo; do
+  cc -O2 -Wall -Wextra -Werror -iquote dist "hosts/c/$program.c" dist/libblueprint.a -pthread \
+    -o "dist/$program"
+done
+
+dist/tests
+
+dist/demo copy < hosts/c/barracks.txt > dist/code.txt
+dist/demo paste < dist/code.txt > dist/pasted.txt
+grep -v '^needs ' dist/pasted.txt | diff hosts/c/barracks.txt -
+grep -qx 'needs 12 of b' dist/pasted.txt
+
+status=0
+cut -c 1-40 dist/code.txt | dist/demo paste 2> dist/refusal.txt || status=$?
+test "$status" = 1
+grep -qx 'that code was cut short or mistyped' dist/refusal.txt
