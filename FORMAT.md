@@ -12,7 +12,8 @@ The checksum is zlib's CRC-32 of all that comes before it, as six letters in bas
 1. The width and the height, each up to 65,535.
 2. The palette.
 3. The fills.
-4. The wires.
+4. The stamps, which are the repeats and mirrors.
+5. The wires.
 
 Each list starts with how many entries it has. Cell (x, y) has the number `y * width + x`.
 
@@ -31,6 +32,21 @@ that of the fill before.
 
 If that's 0, the fill is just its tile. Otherwise it's the palette's size plus the placement, the
 width and the height if they're given, and the tile. A side that isn't given is 1.
+
+### Stamps
+A stamp copies a source rectangle to a target of the same size. Both are inside the grid, and there
+are no more stamps than cells. A stamp is five numbers:
+- `distance * 3 + style`. The distance is to the target's first cell, from that of the stamp before
+  (or from cell 0). Style 0 repeats, 1 swaps left and right, and 2 swaps top and bottom.
+- The width and the height.
+- The source's x and y, less the target's. These are signed.
+
+After all the fills, cells are visited in order, and each is copied by the last stamp that covers
+it, from whatever its source cell holds by then. So one repeat that overlaps its own source makes a
+whole row of rooms.
+
+Style 1 also swaps east and west facings, and style 2 north and south, but only for a part that the
+palette has both ways. So a wall that always faces north is mirrored as it is.
 
 ### Wires
 A wire is two signed differences between cell numbers. Its `offset` is from the start of the wire

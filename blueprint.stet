@@ -10,7 +10,7 @@ pub data Limits {
   // The most cells that the grid may have, counting empty ones.
   max_cells: Int,
   // The most work that a code may take. A unit of work is a byte that was pasted, a cell of the
-  // grid, a cell that a rectangle covers, or a wire.
+  // grid, a cell that a rectangle, repeat or mirror covers, or a wire.
   max_work: Int,
 }
 

@@ -9,7 +9,7 @@ const roomy = Limits { max_cells: 1 << 16, max_work: 1 << 20 }
 fn repainted(width: Int, height: Int, coats: Int) -> List<u8> {
   var numbers: List<Int> = [width, height, 1, 4, coats]
   for coat in 0..coats { numbers.extend([4, width - coat, height, 1]) }
-  forge(numbers + [0])
+  forge(numbers + [0, 0])
 }
 
 test "decoding gives the grid and its parts list" {
@@ -77,7 +77,7 @@ test "a building with a loose wire isn't encoded" {
 
 test "a code with a loose wire is malformed" {
   // There are three cells in a row, and the first two have parts.
-  start = [3, 1, 1, 4, 2, 1, 1]
+  start = [3, 1, 1, 4, 2, 1, 1, 0]
   expect decode(forge(start + [1, 0, 2]), roomy).building.wires == [wire(0, 0, 1, 0)]
 
   span = each(-1, 2, 3, 1 << 39)

@@ -5,11 +5,12 @@
 
 import ./building { Part }
 import ./envelope
-import ./geometry { Extent, Rect, max_side }
+import ./geometry { Extent, Rect, Side, max_side }
 import ./numerals { Reader, unzigzag, zigzag }
 import ./palette { Palette, PartKey, key_of, part_of }
 import ./plan { Fill, Plan }
 import ./refusal { Refusal }
+import ./stamp { Stamp, Style }
 import ./wiring { Hop, Step }
 
 pub fn write(plan: Plan) -> List<u8> {
@@ -18,6 +19,7 @@ pub fn write(plan: Plan) -> List<u8> {
   numerals.write(edit body, plan.extent.height)
   write_palette(edit body, plan.palette)
   write_fills(edit body, plan)
+  write_stamps(edit body, plan)
   write_wiring(edit body, plan.wiring)
   envelope.seal(body)
 }
@@ -31,9 +33,10 @@ pub fn read(pasted: [u8]) -> Plan fails Refusal {
   extent = Extent { width, height }
   palette = read_palette(edit reader, extent)
   fills = read_fills(edit reader, extent, u32(palette.parts.size))
+  stamps = read_stamps(edit reader, extent)
   wiring = read_wiring(edit reader)
   if not reader.rest.is_empty() { fail :malformed }
-  Plan { extent, palette, fills, wiring }
+  Plan { extent, palette, fills, stamps, wiring }
 }
 
 fn write_palette(edit out: List<u8>, palette: Palette) {
@@ -105,6 +108,44 @@ fn read_fills(edit reader: Reader, extent: Extent, last_tile: u32) -> List<Fill>
   }
 
   fills
+}
+
+fn write_stamps(edit out: List<u8>, plan: Plan) {
+  numerals.write(edit out, plan.stamps.size)
+  var previous = 0
+  for stamp in plan.stamps {
+    cell = plan.extent.index(stamp.target.x, stamp.target.y)
+    numerals.write(edit out, (cell - previous) * Style.all.size + Int(stamp.style))
+    numerals.write(edit out, stamp.target.width)
+    numerals.write(edit out, stamp.target.height)
+    numerals.write(edit out, zigzag(stamp.source_x - stamp.target.x))
+    numerals.write(edit out, zigzag(stamp.source_y - stamp.target.y))
+    previous = cell
+  }
+}
+
+fn read_stamps(edit reader: Reader, extent: Extent) -> List<Stamp> fails Refusal {
+  claim if succeeds {
+    result.all(stamp => extent.holds(stamp.target) and extent.holds(stamp.source()))
+  }
+
+  var stamps = List<Stamp>(), cell = 0
+  count = reader.number_up_to(extent.area())
+  for _ in 0..count {
+    placement = reader.number()
+    width = reader.number_up_to(max_side)
+    height = reader.number_up_to(max_side)
+    cell += placement / Style.all.size
+    target = place(extent, cell, Extent { width, height })
+
+    source_x = Side.of(target.x + unzigzag(reader.number())) else fail :malformed
+    source_y = Side.of(target.y + unzigzag(reader.number())) else fail :malformed
+    stamp = Stamp { style: Style.all[placement % Style.all.size], target, source_x, source_y }
+    if not extent.holds(stamp.source()) { fail :malformed }
+    stamps.push(stamp)
+  }
+
+  stamps
 }
 
 fn write_wiring(edit out: List<u8>, hops: [Hop]) {

@@ -12,13 +12,11 @@ pub fn Grid.of(building: Building) -> Grid {
     if cell is some(part) { used.add(key_of(part)) }
   }
 
-  keys = used.keys().sorted()
-  Grid {
-    extent: Extent { width: building.width, height: building.height },
-    palette: Palette { parts: keys.map(key => part_of(key)) },
-    tiles: building.cells.map(cell => {
-      part = cell else return empty
-      Tile(keys.partition_point(key => key <= key_of(part)))
-    }),
-  }
+  palette = Palette { parts: used.keys().sorted().map(key => part_of(key)) }
+  tiles = building.cells.map(cell => {
+    part = cell else return empty
+    palette.tile_of(part) else panic("the palette has every part")
+  })
+
+  Grid { extent: Extent { width: building.width, height: building.height }, palette, tiles }
 }

@@ -14,6 +14,11 @@ pub fn Palette.cell(self, tile: Tile) -> Part? {
   if tile == empty { none } else { @parts[tile - 1] }
 }
 
+pub fn Palette.tile_of(self, part: Part) -> Tile? {
+  at = @parts.partition_point(other => key_of(other) < key_of(part))
+  if @parts.get(at) == part { Tile(at + 1) } else { none }
+}
+
 // A part as one number, which sorts as a palette does.
 pub type PartKey = Int where 0 <= it < 4 << 32
 

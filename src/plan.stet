@@ -4,6 +4,7 @@ import ./building { Building }
 import ./geometry { Extent, Rect }
 import ./palette { Palette, Tile, empty }
 import ./refusal { Refusal }
+import ./stamp { Images, Stamp, images_of }
 import ./wiring { Hop }
 
 pub data Fill { rect: Rect, tile: Tile }
@@ -13,26 +14,31 @@ pub data Plan {
   palette: Palette,
   // In reading order of their first cells. A later one paints over an earlier one.
   fills: List<Fill> = [],
+  // In reading order of their targets. They cover the fills, and a later one covers an earlier one.
+  stamps: List<Stamp> = [],
   wiring: List<Hop> = [],
 }
 
 // Whether every instruction stays inside the grid and the palette.
 pub spec fn Plan.is_in_bounds(self) -> Bool {
-  every fill in @fills {
-    @extent.holds(fill.rect) and fill.tile <= @palette.parts.size
-  }
+  @fills.all(fill => @extent.holds(fill.rect) and fill.tile <= @palette.parts.size)
+    and @stamps.all(stamp => @extent.holds(stamp.target) and @extent.holds(stamp.source()))
 }
 
-// How many cells and wires `expand` writes. Fills may overlap, so the grid's size doesn't bound it.
+// How many cells and wires `expand` writes. Overlaps count each time.
 pub fn Plan.work(self) -> i128 {
-  i128(@extent.area()) + @fills.sum(fill => i128(fill.rect.area())) + @wiring.size
+  i128(@extent.area())
+    + @fills.sum(fill => i128(fill.rect.area()))
+    + @stamps.sum(stamp => i128(stamp.target.area()))
+    + @wiring.size
 }
 
 pub fn Plan.expand(self) -> Building fails Refusal {
   proved require @is_in_bounds()
 
   wires = wiring.from_hops(@wiring, @extent)
-  tiles = paint(@extent, @fills)
+  var tiles = paint(@extent, @fills)
+  apply_stamps(edit tiles, @extent, @stamps, images_of(@palette))
   building = Building {
     width: u16(@extent.width),
     height: u16(@extent.height),
@@ -55,4 +61,29 @@ fn paint(extent: Extent, fills: [Fill]) -> List<Tile> {
   }
 
   tiles
+}
+
+// Copies cell by cell in reading order, and not stamp by stamp. A source that comes earlier in the
+// grid is then always finished, so stamps can copy one another, and a repeat can copy itself.
+fn apply_stamps(edit tiles: [Tile], extent: Extent, stamps: [Stamp], images: [Images]) {
+  for cell, owner in find_owners(extent, stamps) {
+    position = owner else continue
+    stamp = stamps[position]
+    (x, y) = extent.locate(cell)
+    (source_x, source_y) = stamp.source_of(x, y)
+    tiles[cell] = images[tiles[extent.index(source_x, source_y)]].under(stamp.style)
+  }
+}
+
+// Returns the position of the last stamp that covers each cell.
+fn find_owners(extent: Extent, stamps: [Stamp]) -> List<u32?> {
+  var owners = List<u32?>.filled(extent.area(), none)
+  for position, stamp in stamps {
+    for y in stamp.target.y..stamp.target.bottom() {
+      start = extent.index(stamp.target.x, y)
+      owners[start..start + stamp.target.width].fill(u32(position))
+    }
+  }
+
+  owners
 }
