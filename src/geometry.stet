@@ -33,6 +33,16 @@ pub fn Extent.holds(self, rect: Rect) -> Bool {
   rect.x < rect.right() <= @width and rect.y < rect.bottom() <= @height
 }
 
+// Sets every cell of a rectangle, in a list that has an item for each cell of the grid.
+pub fn Extent.fill<T: Plain>(self, edit cells: [T], rect: Rect, value: T) {
+  require cells.size == @area(), @holds(rect)
+
+  for y in rect.y..rect.bottom() {
+    start = @index(rect.x, y)
+    cells[start..start + rect.width].fill(value)
+  }
+}
+
 pub fn Rect.area(self) -> Area { @width * @height }
 
 // The first column and the first row past the rectangle.

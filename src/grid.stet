@@ -20,3 +20,12 @@ pub fn Grid.of(building: Building) -> Grid {
 
   Grid { extent: Extent { width: building.width, height: building.height }, palette, tiles }
 }
+
+// Returns none outside the grid.
+pub fn Grid.tile_at(self, x: Int, y: Int) -> Tile? {
+  if 0 <= x < @extent.width and 0 <= y < @extent.height {
+    @tiles[@extent.index(x, y)]
+  } else {
+    none
+  }
+}

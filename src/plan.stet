@@ -53,13 +53,7 @@ pub fn Plan.expand(self) -> Building fails Refusal {
 
 fn paint(extent: Extent, fills: [Fill]) -> List<Tile> {
   var tiles = List.filled(extent.area(), empty)
-  for fill in fills {
-    for y in fill.rect.y..fill.rect.bottom() {
-      start = extent.index(fill.rect.x, y)
-      tiles[start..start + fill.rect.width].fill(fill.tile)
-    }
-  }
-
+  for fill in fills { extent.fill(edit tiles, fill.rect, fill.tile) }
   tiles
 }
 
@@ -78,12 +72,6 @@ fn apply_stamps(edit tiles: [Tile], extent: Extent, stamps: [Stamp], images: [Im
 // Returns the position of the last stamp that covers each cell.
 fn find_owners(extent: Extent, stamps: [Stamp]) -> List<u32?> {
   var owners = List<u32?>.filled(extent.area(), none)
-  for position, stamp in stamps {
-    for y in stamp.target.y..stamp.target.bottom() {
-      start = extent.index(stamp.target.x, y)
-      owners[start..start + stamp.target.width].fill(u32(position))
-    }
-  }
-
+  for position, stamp in stamps { extent.fill(edit owners, stamp.target, some(u32(position))) }
   owners
 }

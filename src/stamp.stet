@@ -17,6 +17,13 @@ pub fn Stamp.source_of(self, x: Side, y: Side) -> (Int, Int) {
   (@source_x + column, @source_y + row)
 }
 
+// Returns the stamp that copies in the same way to another target.
+pub fn Stamp.with_target(self, target: Rect) -> Stamp {
+  first = @source_of(target.x, target.y)
+  last = @source_of(target.right() - 1, target.bottom() - 1)
+  Stamp { style: @style, target, source_x: min(first.0, last.0), source_y: min(first.1, last.1) }
+}
+
 table turned(style: Style, facing: Facing) -> Facing {
   :left_right_mirror | :east  => :west
   :left_right_mirror | :west  => :east

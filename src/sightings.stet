@@ -1,0 +1,33 @@
+// Remembers where small patterns were seen lately. It's a hash table that forgets its oldest
+// entries, so a pattern that's everywhere costs no more to look up than one that's rare.
+
+import ./stamp { Style }
+
+const bucket_size = 16
+const max_buckets = 1 << 16
+
+// The cells around (x, y) would make the pattern with this fingerprint, if stamped in this style.
+pub data Sighting { fingerprint: u32, x: u16, y: u16, style: Style }
+
+type Bucket { slots: [Sighting?; bucket_size] = [none; bucket_size], next: u8 = 0 }
+
+pub type Sightings { buckets: List<Bucket> }
+
+pub fn Sightings.new(expected: Size) -> Sightings {
+  Sightings { buckets: List.filled(min(expected / 4 + 1, max_buckets), Bucket {}) }
+}
+
+pub fn Sightings.add(edit self, sighting: Sighting) {
+  edit bucket = @buckets[sighting.fingerprint % @buckets.size]
+  bucket.slots[bucket.next] = sighting
+  bucket.next = (bucket.next + 1) % bucket_size
+}
+
+// Visits the newest first.
+pub inline fn Sightings.each_of(self, fingerprint: u32, visit: fn(Sighting)) {
+  bucket = @buckets[fingerprint % @buckets.size]
+  for turn in reverse 0..bucket_size {
+    sighting = bucket.slots[(bucket.next + turn) % bucket_size] else break
+    if sighting.fingerprint == fingerprint { visit(sighting) }
+  }
+}

@@ -1,0 +1,193 @@
+// Proposes repeats and mirrors for a grid. The encoder decides which of them are worth having.
+//
+// Fills start at corners, so corners are what a stamp can save. At each corner that no stamp covers
+// yet, the search looks up where it has seen the 3 by 3 cells around it, as they are or mirrored.
+// It grows each of those matches as far as it goes, and proposes the one with the most new corners.
+//
+// Every cell of a stamp matches a source that comes earlier in reading order, so any choice among
+// the stamps restores the grid.
+
+import ./geometry { Edge, Rect, Side }
+import ./grid { Grid }
+import ./palette { Tile, empty }
+import ./sightings { Sighting, Sightings }
+import ./stamp { Images, Stamp, Style, images_of }
+
+// Together, the stamps cover at most this many times the grid, which bounds the code's work.
+pub const max_coverage = 4
+
+// A stamp takes about as many characters as this many fills.
+const min_corners = 2
+
+// The search ends early once it has compared this many cells, so no grid takes quadratic time.
+const base_comparisons = 1 << 22
+const comparisons_per_cell = 128
+
+// The 3 by 3 cells around one, in reading order.
+type Patch = [Tile; 9]
+
+type Proposal { stamp: Stamp, corners: Int, new_corners: Int }
+
+type Search {
+  grid: read Grid,
+  images: List<Images>,
+  is_corner: List<Bool>,
+  is_covered: List<Bool>,
+  comparisons_left: Int,
+  coverage_left: Int,
+}
+
+// Returns the stamps that cover the most corners first.
+pub fn propose_stamps(grid: Grid) -> List<Stamp> {
+  var search = Search.new(grid), proposals = List<Proposal>()
+  var sightings = Sightings(search.is_corner.count(is_corner => is_corner) * Style.all.size)
+  for cell, tile in grid.tiles {
+    if tile == empty { continue }
+    (x, y) = grid.extent.locate(cell)
+    patch = patch_around(grid, x, y)
+    if search.is_corner[cell] and not search.is_covered[cell] {
+      if search.best_match(sightings, fingerprint(patch), x, y) is some(proposal) {
+        search.cover(proposal.stamp.target)
+        proposals.push(proposal)
+      }
+    }
+
+    for style in Style.all {
+      image = search.image(patch, style)
+      if is_corner(image) {
+        sightings.add(Sighting { fingerprint: fingerprint(image), x: u16(x), y: u16(y), style })
+      }
+    }
+  }
+
+  proposals.sorted_by(proposal => -proposal.corners).map(proposal => proposal.stamp)
+}
+
+fn patch_around(grid: Grid, x: Side, y: Side) -> Patch {
+  var patch = [empty; 9]
+  for at in 0..9 {
+    patch[at] = grid.tile_at(x + at % 3 - 1, y + at / 3 - 1) else empty
+  }
+
+  patch
+}
+
+// Whether the middle is a part that differs from both the cell to its left and the cell above it.
+fn is_corner(patch: Patch) -> Bool {
+  patch[4] != empty and patch[4] != patch[3] and patch[4] != patch[1]
+}
+
+fn fingerprint(patch: Patch) -> u32 {
+  var hash: u64 = 0
+  for tile in patch { hash = (hash +% u64(tile)) *% 0x9e37_79b9_7f4a_7c15 }
+  u32(hash >> 32)
+}
+
+fn Search.new(grid: Grid) -> Search {
+  area = grid.extent.area()
+  Search {
+    grid,
+    images: images_of(grid.palette),
+    is_corner: List.filled_by(area, cell => {
+      (x, y) = grid.extent.locate(cell)
+      is_corner(patch_around(grid, x, y))
+    }),
+    is_covered: List.filled(area, false),
+    comparisons_left: base_comparisons + comparisons_per_cell * area,
+    coverage_left: max_coverage * area,
+  }
+}
+
+fn Search.image(self, patch: Patch, style: Style) -> Patch {
+  sources = match style {
+    :repeat => return patch
+    :left_right_mirror => [2, 1, 0, 5, 4, 3, 8, 7, 6]
+    :top_bottom_mirror => [6, 7, 8, 3, 4, 5, 0, 1, 2]
+  }
+
+  var image = [empty; 9]
+  for at, source in sources { image[at] = @images[patch[source]].under(style) }
+  image
+}
+
+fn Search.best_match(edit self, sightings: Sightings, wanted: u32, x: Side, y: Side) -> Proposal? {
+  var best: Proposal? = none
+  sightings.each_of(wanted, seen => {
+    seed = Stamp {
+      style: seen.style,
+      target: Rect.of_cell(x, y),
+      source_x: seen.x,
+      source_y: seen.y,
+    }
+
+    if not @matches(seed, seed.target) { return }
+
+    proposal = @appraise(seed, @grow(seed))
+    if proposal.new_corners < min_corners or proposal.stamp.target.area() > @coverage_left {
+      return
+    }
+
+    if best is some(rival) and rival.merit() >= proposal.merit() { return }
+    best = proposal
+  })
+
+  best
+}
+
+// Corners that are covered already break a tie, since this may make the other stamps needless.
+fn Proposal.merit(self) -> (Int, Int) { (@new_corners, @corners) }
+
+// Moves each edge of the seed's target outward in turn, until none of them can move.
+fn Search.grow(edit self, seed: Stamp) -> Rect {
+  var rect = seed.target, can_move = [true; 4]
+  while can_move.has(true) {
+    for at, edge in Edge.all {
+      if can_move[at]
+          and @grid.extent.strip_beside(rect, edge) is some(strip)
+          and @matches(seed, strip) {
+        rect = rect.joined(strip)
+      } else {
+        can_move[at] = false
+      }
+    }
+  }
+
+  rect
+}
+
+// Whether the stamp would get every cell of the strip right, if it reached that far.
+fn Search.matches(edit self, stamp: Stamp, strip: Rect) -> Bool {
+  if strip.area() > @comparisons_left { return false }
+  @comparisons_left -= strip.area()
+
+  for y in strip.y..strip.bottom() {
+    for x in strip.x..strip.right() {
+      (source_x, source_y) = stamp.source_of(x, y)
+      if (source_y, source_x) >= (y, x) { return false }
+      source = @grid.tile_at(source_x, source_y) else return false
+      if @grid.tile_at(x, y) != @images[source].under(stamp.style) { return false }
+    }
+  }
+
+  true
+}
+
+// Counts the corners in a match, and trims off its empty margins.
+fn Search.appraise(self, seed: Stamp, matched: Rect) -> Proposal {
+  var target = seed.target, corners = 0, new_corners = 0
+  for y in matched.y..matched.bottom() {
+    for x in matched.x..matched.right() {
+      cell = @grid.extent.index(x, y)
+      if @grid.tiles[cell] != empty { target = target.joined(Rect.of_cell(x, y)) }
+      corners += Int(@is_corner[cell])
+      new_corners += Int(@is_corner[cell] and not @is_covered[cell])
+    }
+  }
+
+  Proposal { stamp: seed.with_target(target), corners, new_corners }
+}
+
+fn Search.cover(edit self, rect: Rect) {
+  @coverage_left -= rect.area()
+  @grid.extent.fill(edit @is_covered, rect, true)
+}
