@@ -36,7 +36,7 @@ export fn encode(building: Building) -> Text fails Flaw {
   if building.cells.size != Int(building.width) * building.height { fail :wrong_cell_count }
   if building.find_loose_wire() is some(position) { fail :loose_wire(position) }
 
-  code = format.write(encoder.plan_for(building)).into_text() else panic("a code is ASCII")
+  code = encoder.code_for(building).into_text() else panic("a code is ASCII")
 
   // The searches aren't proved, so each code is tried before a friend can get it.
   if not restores(code, building) { panic("the code doesn't restore its building") }

@@ -2,6 +2,7 @@ import ./src/building { Part, Wire }
 import ./src/numerals { zigzag }
 import /tests/forge { forge }
 import /tests/sketch { sketch, wire }
+import /tests/towns { town }
 
 const roomy = Limits { max_cells: 1 << 16, max_work: 1 << 20 }
 
@@ -48,6 +49,17 @@ test "any grid is restored" (cells: List<Part?>, width: u8) {
   height = if width == 0 { cells.size } else { cells.size / width }
   building = Building { width, height: u16(height), cells: cells[..height * width] }
   expect decode(encode(building), roomy).building == building
+}
+
+test "a town is restored from a code of letters and digits" (seed: u64) {
+  building = town(seed)
+  code = encode(building)
+  expect code.bytes.all(byte => byte.is_letter() or byte.is_digit())
+
+  // This is the bound that README.md gives.
+  cells = building.cells.size
+  limits = Limits { max_cells: cells, max_work: 11 * cells + building.wires.size + code.size }
+  expect decode(code, limits).building == building
 }
 
 test "the longest row and the longest column are restored" {

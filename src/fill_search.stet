@@ -16,14 +16,20 @@ pub const max_coats = 6
 // A rectangle stops growing after this many rows or columns that didn't improve it.
 const patience = 8
 
-type Spot { wanted: Tile, painted: Tile = empty, coats: u8 = 0 }
+// `wanted` is none under a stamp, where any tile will do.
+type Spot { wanted: Tile?, painted: Tile = empty, coats: u8 = 0 }
 type Canvas { extent: Extent, spots: List<Spot> }
 
 // A rectangle that could be painted, and the sum of its spots' gains.
 type Stroke { rect: Rect, gain: Int }
 
-pub fn find_fills(grid: Grid) -> List<Fill> {
+// Paints every cell that isn't in one of the stamped rectangles.
+pub fn find_fills(grid: Grid, stamped: [Rect]) -> List<Fill> {
   var canvas = Canvas { extent: grid.extent, spots: grid.tiles.map(wanted => Spot { wanted }) }
+  for rect in stamped {
+    grid.extent.fill(edit canvas.spots, rect, Spot { wanted: none })
+  }
+
   var fills = List<Fill>()
   for cell, tile in grid.tiles {
     if canvas.spots[cell].is_done() { continue }
@@ -36,20 +42,23 @@ pub fn find_fills(grid: Grid) -> List<Fill> {
   fills
 }
 
-fn Spot.is_done(self) -> Bool { @painted == @wanted }
+fn Spot.is_done(self) -> Bool { @wanted is none or @wanted == @painted }
 
 // Returns how much good a coat of this tile would do, or none if the spot can't take it.
 fn Spot.gain(self, tile: Tile) -> Int? {
   if not @is_done() and tile == @wanted { return 1 }
   if @coats >= max_coats - 1 { return none }  // The last coat is saved for the right tile.
-  if @is_done() and tile != @wanted { -2 } else { 0 }
+  if @painted == @wanted and tile != @wanted { -2 } else { 0 }
 }
 
 fn Canvas.best_rect(self, first_cell: Rect, tile: Tile) -> Rect {
   start = Stroke { rect: first_cell, gain: 1 }
   across_first = @stretch(@stretch(start, :right, tile), :bottom, tile)
   down_first = @stretch(@stretch(start, :bottom, tile), :right, tile)
-  if down_first.gain > across_first.gain { down_first.rect } else { across_first.rect }
+  best = if down_first.gain > across_first.gain { down_first } else { across_first }
+
+  // Among other parts, two cells are spelled out in less than a rectangle that reaches both.
+  if best.gain <= 2 and best.rect.area() > 2 { first_cell } else { best.rect }
 }
 
 // Moves one edge of a stroke outward, to where its gain is greatest.

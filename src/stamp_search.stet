@@ -52,7 +52,8 @@ pub fn propose_stamps(grid: Grid) -> List<Stamp> {
       }
     }
 
-    for style in Style.all {
+    // The newest sighting wins a tie, and that should be the plain repeat.
+    for style in reverse Style.all {
       image = search.image(patch, style)
       if is_corner(image) {
         sightings.add(Sighting { fingerprint: fingerprint(image), x: u16(x), y: u16(y), style })
