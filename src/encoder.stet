@@ -14,7 +14,7 @@ import ./wiring { Hop }
 
 // Only as many stamps are judged as one round of trials can afford. A trial's effort is counted in
 // cells, and a character of its code takes about as long as 32 of those.
-const effort_per_round = 1 << 26
+const effort_per_round = 1 << 27
 const effort_per_character = 32
 const min_trials = 8
 

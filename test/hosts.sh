@@ -1,14 +1,15 @@
 #!/bin/sh
-# Builds the library for C, and runs the C tests and the demo against it.
+# Builds the library for C, and runs the C tests, the large grids and the demo against it.
 set -eu
 
 stet build --lib c blueprint.stet -o dist
-for program in tests demo; do
+for program in tests bench demo; do
   cc -O2 -Wall -Wextra -Werror -iquote dist "hosts/c/$program.c" dist/libblueprint.a -pthread \
     -o "dist/$program"
 done
 
 dist/tests
+dist/bench 256
 
 dist/demo copy < hosts/c/barracks.txt > dist/code.txt
 dist/demo paste < dist/code.txt > dist/pasted.txt
