@@ -52,3 +52,8 @@ palette has both ways. So a wall that always faces north is mirrored as it is.
 A wire is two signed differences between cell numbers. Its `offset` is from the start of the wire
 before (or from cell 0) to its own start, and its `span` is from there to its end. Both ends have to
 be on parts.
+
+Each entry in the list is one of these:
+- One wire: its offset as a signed number plus 1, and then its span.
+- A repeat: 0, a `distance` and a `count`. That's `count` more wires, each with the offset and the
+  span of the wire that's `distance` before it.

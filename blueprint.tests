@@ -90,8 +90,25 @@ test "a building with a loose wire isn't encoded" {
 test "a code with a loose wire is malformed" {
   // There are three cells in a row, and the first two have parts.
   start = [3, 1, 1, 4, 2, 1, 1, 0]
-  expect decode(forge(start + [1, 0, 2]), roomy).building.wires == [wire(0, 0, 1, 0)]
+  expect decode(forge(start + [1, 1, 2]), roomy).building.wires == [wire(0, 0, 1, 0)]
 
   span = each(-1, 2, 3, 1 << 39)
-  expect decode(forge(start + [1, 0, zigzag(span)]), roomy) fails :malformed
+  expect decode(forge(start + [1, 1, zigzag(span)]), roomy) fails :malformed
+}
+
+// One part that's wired to itself, and then a repeat.
+fn tangle(distance: Int, count: Int) -> List<u8> {
+  forge([1, 1, 1, 4, 1, 1, 0] + [2, 1, 0, 0, distance, count])
+}
+
+test "repeated wires count as work" {
+  code = tangle(1, 99)
+  work = code.size + 1 + 1 + 100
+  expect decode(code, Limits { ..roomy, max_work: work }).building.wires.size == 100
+  expect decode(code, Limits { ..roomy, max_work: work - 1 }) fails :too_much_work
+  expect decode(tangle(1, 1 << 40), roomy) fails :too_much_work
+}
+
+test "a repeat of wires that don't exist is malformed" {
+  expect decode(tangle(each(0, 2), 1), roomy) fails :malformed
 }

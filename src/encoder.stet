@@ -10,7 +10,8 @@ import ./grid { Grid }
 import ./plan { Plan }
 import ./stamp { Stamp }
 import ./stamp_search { propose_stamps }
-import ./wiring { Hop }
+import ./wire_search { find_links }
+import ./wiring { Link }
 
 // Only as many stamps are judged as one round of trials can afford. A trial's effort is counted in
 // cells, and a character of its code takes about as long as 32 of those.
@@ -19,7 +20,7 @@ const effort_per_character = 32
 const min_trials = 8
 
 // What a building's code has to say, whichever stamps it uses.
-type Draft { grid: Grid, wiring: List<Hop> }
+type Draft { grid: Grid, wiring: List<Link> }
 
 pub fn code_for(building: Building) -> List<u8> {
   draft = Draft.of(building)
@@ -30,7 +31,7 @@ pub fn code_for(building: Building) -> List<u8> {
 fn Draft.of(building: Building) -> Draft {
   grid = Grid.of(building)
   hops = wiring.to_hops(building.wires, grid.extent)
-  Draft { grid, wiring: hops }
+  Draft { grid, wiring: find_links(hops) }
 }
 
 // Returns the code that has these stamps, and fills for all the other cells.

@@ -11,7 +11,7 @@ import ./palette { Palette, PartKey, key_of, part_of }
 import ./plan { Fill, Plan }
 import ./refusal { Refusal }
 import ./stamp { Stamp, Style }
-import ./wiring { Hop, Step }
+import ./wiring { Hop, Link, Run, Step }
 
 pub fn write(plan: Plan) -> List<u8> {
   var body = List<u8>()
@@ -148,24 +148,49 @@ fn read_stamps(edit reader: Reader, extent: Extent) -> List<Stamp> fails Refusal
   stamps
 }
 
-fn write_wiring(edit out: List<u8>, hops: [Hop]) {
-  numerals.write(edit out, hops.size)
-  for hop in hops {
-    numerals.write(edit out, zigzag(hop.offset))
-    numerals.write(edit out, zigzag(hop.span))
+fn write_wiring(edit out: List<u8>, links: [Link]) {
+  numerals.write(edit out, links.size)
+  for link in links { write_link(edit out, link) }
+}
+
+fn write_link(edit out: List<u8>, link: Link) {
+  match link {
+    :single(hop) => {
+      numerals.write(edit out, zigzag(hop.offset) + 1)
+      numerals.write(edit out, zigzag(hop.span))
+    }
+    :repeat(run) => {
+      numerals.write(edit out, 0)
+      numerals.write(edit out, run.distance)
+      numerals.write(edit out, run.count)
+    }
   }
 }
 
-fn read_wiring(edit reader: Reader) -> List<Hop> fails Refusal {
-  var hops = List<Hop>()
+// Returns how many characters a link takes.
+pub fn link_size(link: Link) -> Size {
+  var out = List<u8>()
+  write_link(edit out, link)
+  out.size
+}
+
+fn read_wiring(edit reader: Reader) -> List<Link> fails Refusal {
+  var links = List<Link>()
   count = reader.number()
-  for _ in 0..count {
-    offset = Step.of(unzigzag(reader.number())) else fail :malformed
-    span = Step.of(unzigzag(reader.number())) else fail :malformed
-    hops.push(Hop { offset, span })
+  for _ in 0..count { links.push(read_link(edit reader)) }
+  links
+}
+
+fn read_link(edit reader: Reader) -> Link fails Refusal {
+  first = reader.number()
+  if first == 0 {
+    distance = reader.number()
+    return :repeat(Run { distance, count: reader.number() })
   }
 
-  hops
+  offset = Step.of(unzigzag(first - 1)) else fail :malformed
+  span = Step.of(unzigzag(reader.number())) else fail :malformed
+  :single(Hop { offset, span })
 }
 
 // Returns the rectangle of this size whose first cell is the given one, if it's inside the grid.

@@ -1,6 +1,6 @@
 import /tests/forge { forge }
 
-test "a palette, each shape of fill, a mirror and a wire, worked by hand" {
+test "a palette, each shape of fill, a mirror and wires, worked by hand" {
   plan = Plan {
     extent: Extent { width: 5, height: 4 },
     palette: Palette { parts: [Part { kind: 1, facing: :east }, Part { kind: 2, facing: :north }] },
@@ -19,11 +19,11 @@ test "a palette, each shape of fill, a mirror and a wire, worked by hand" {
         source_y: 0,
       },
     ],
-    wiring: [Hop { offset: 7, span: -6 }],
+    wiring: [:single(Hop { offset: 7, span: -6 }), :repeat(Run { distance: 1, count: 1 })],
   }
 
   fills: List<Int> = [5] + [5, 5, 4, 2] + [1] + [19, 3, 0] + [4, 2, 1] + [46, 0]
-  code = forge([5, 4] + [2, 5, 2] + fills + [1, 25, 2, 3, 5, 1] + [1, 14, 11])
+  code = forge([5, 4] + [2, 5, 2] + fills + [1, 25, 2, 3, 5, 1] + [2, 15, 11, 0, 1, 1])
   expect write(plan) == code
   expect read(code) == plan
 }

@@ -5,7 +5,7 @@ import ./geometry { Extent, Rect }
 import ./palette { Palette, Tile, empty }
 import ./refusal { Refusal }
 import ./stamp { Images, Stamp, images_of }
-import ./wiring { Hop }
+import ./wiring { Link, unroll }
 
 pub data Fill { rect: Rect, tile: Tile }
 
@@ -16,7 +16,7 @@ pub data Plan {
   fills: List<Fill> = [],
   // In reading order of their targets. They cover the fills, and a later one covers an earlier one.
   stamps: List<Stamp> = [],
-  wiring: List<Hop> = [],
+  wiring: List<Link> = [],
 }
 
 // Whether every instruction stays inside the grid and the palette.
@@ -30,13 +30,13 @@ pub fn Plan.work(self) -> i128 {
   i128(@extent.area())
     + @fills.sum(fill => i128(fill.rect.area()))
     + @stamps.sum(stamp => i128(stamp.target.area()))
-    + @wiring.size
+    + @wiring.sum(link => i128(link.wire_count()))
 }
 
 pub fn Plan.expand(self) -> Building fails Refusal {
   proved require @is_in_bounds()
 
-  wires = wiring.from_hops(@wiring, @extent)
+  wires = wiring.from_hops(unroll(@wiring), @extent)
   var tiles = paint(@extent, @fills)
   apply_stamps(edit tiles, @extent, @stamps, images_of(@palette))
   building = Building {

@@ -2,6 +2,7 @@
 
 import ./building { Point, Wire }
 import ./geometry { Area, Extent, max_side }
+import ./numerals { Number }
 import ./refusal { Refusal }
 
 // The difference between two cells' numbers.
@@ -9,6 +10,34 @@ pub type Step = Int where -max_side * max_side <= it <= max_side * max_side
 
 // A wire, by how far it starts from where the one before started, and how far it reaches.
 pub data Hop { offset: Step, span: Step }
+
+// `count` hops, each the same as the one that came `distance` hops before it.
+pub data Run { distance: Number, count: Number }
+
+// One entry in a code's list of wires.
+pub type Link = single(Hop) | repeat(Run)
+
+pub fn Link.wire_count(self) -> Number {
+  match self {
+    :single(_) => 1
+    :repeat(run) => run.count
+  }
+}
+
+pub fn unroll(links: [Link]) -> List<Hop> fails Refusal {
+  var hops = List<Hop>()
+  for link in links {
+    match link {
+      :single(hop) => hops.push(hop)
+      :repeat(run) => {
+        if not (1 <= run.distance <= hops.size) { fail :malformed }
+        for _ in 0..run.count { hops.push(hops[hops.size - run.distance]) }
+      }
+    }
+  }
+
+  hops
+}
 
 pub fn to_hops(wires: [Wire], extent: Extent) -> List<Hop> {
   var hops = List<Hop>(), previous: Area = 0
