@@ -14,6 +14,14 @@ pub data Limits {
   max_work: Int,
 }
 
+spec fn Limits.allow(self, pasted: [u8], plan: Plan) -> Bool {
+  cells = plan.extent.width * plan.extent.height
+  filled = plan.fills.sum(fill => fill.rect.width * fill.rect.height)
+  stamped = plan.stamps.sum(stamp => stamp.target.width * stamp.target.height)
+  wires = plan.wiring.sum(link => if link is :repeat(run) { run.count } else { 1 })
+  cells <= @max_cells and pasted.size + cells + filled + stamped + wires <= @max_work
+}
+
 pub data Decoded {
   building: Building,
   // How many parts there are of each kind, from the lowest kind to the highest.
@@ -31,6 +39,7 @@ const no_limits = Limits { max_cells: Int.max_value(), max_work: Int.max_value()
 
 // Returns a building's code, which has only ASCII letters and digits.
 export fn encode(building: Building) -> Text fails Flaw {
+  claim succeeds == building.is_sound()
   claim if succeeds { restores(result, building) }
 
   if building.cells.size != Int(building.width) * building.height { fail :wrong_cell_count }
@@ -50,6 +59,21 @@ fn restores(code: Str, building: Building) -> Bool {
 
 // Expands a pasted code, which may be any bytes at all.
 export fn decode(pasted: [u8], limits: Limits) -> Decoded fails Refusal {
+  // Nothing is built for a code that's over a limit, and no other code is refused as too large.
+  claim before Plan.expand(plan) { limits.allow(pasted, plan) }
+  claim if fails :too_many_cells | :too_much_work { Plan.expand never called }
+  claim if format.read(pasted) returns plan {
+    (fails :too_many_cells | :too_much_work) == not limits.allow(pasted, plan)
+  }
+
+  // However work is counted, the game never gets more than it allowed, or a wire that it can't
+  // follow.
+  claim if succeeds { result.building.cells.size <= limits.max_cells }
+  claim if succeeds {
+    result.building.cells.size + result.building.wires.size <= limits.max_work
+  }
+
+  claim if succeeds { result.building.is_sound() }
   claim if succeeds { is_parts_list(result.parts, result.building.cells) }
 
   building = admit(pasted, limits).expand()

@@ -21,6 +21,15 @@ pub data Building {
 // One line of a parts list.
 pub data PartCount { kind: u32, count: Int }
 
+// Whether there's a cell for each place in the grid, and a part at both ends of each wire.
+pub spec fn Building.is_sound(self) -> Bool {
+  @cells.size == @width * @height and @wires.all(wire => @is_part(wire.from) and @is_part(wire.to))
+}
+
+spec fn Building.is_part(self, point: Point) -> Bool {
+  point.x < @width and point.y < @height and @cells.get(point.y * @width + point.x) is some(some(_))
+}
+
 pub fn Building.has_part_at(self, point: Point) -> Bool {
   point.x < @width and @cells.get(Int(point.y) * @width + point.x) is some(some(_))
 }

@@ -36,6 +36,8 @@ pub fn Plan.work(self) -> i128 {
 pub fn Plan.expand(self) -> Building fails Refusal {
   proved require @is_in_bounds()
 
+  claim succeeds or fails :malformed
+
   wires = wiring.from_hops(unroll(@wiring), @extent)
   var tiles = paint(@extent, @fills)
   apply_stamps(edit tiles, @extent, @stamps, images_of(@palette))

@@ -25,6 +25,9 @@ pub fn Link.wire_count(self) -> Number {
 }
 
 pub fn unroll(links: [Link]) -> List<Hop> fails Refusal {
+  claim succeeds or fails :malformed
+  claim if succeeds { result.size == links.sum(link => link.wire_count()) }
+
   var hops = List<Hop>()
   for link in links {
     match link {
@@ -51,6 +54,7 @@ pub fn to_hops(wires: [Wire], extent: Extent) -> List<Hop> {
 }
 
 pub fn from_hops(hops: [Hop], extent: Extent) -> List<Wire> fails Refusal {
+  claim succeeds or fails :malformed
   claim if succeeds { result.size == hops.size }
 
   var wires = List<Wire>(), previous: Area = 0
