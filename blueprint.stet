@@ -59,6 +59,9 @@ fn restores(code: Str, building: Building) -> Bool {
 
 // Expands a pasted code, which may be any bytes at all.
 export fn decode(pasted: [u8], limits: Limits) -> Decoded fails Refusal {
+  claim never panics
+  claim terminates
+
   // Nothing is built for a code that's over a limit, and no other code is refused as too large.
   claim before Plan.expand(plan) { limits.allow(pasted, plan) }
   claim if fails :too_many_cells | :too_much_work { Plan.expand never called }

@@ -125,9 +125,8 @@ fn write_stamps(edit out: List<u8>, plan: Plan) {
 }
 
 fn read_stamps(edit reader: Reader, extent: Extent) -> List<Stamp> fails Refusal {
-  claim if succeeds {
-    result.all(stamp => extent.holds(stamp.target) and extent.holds(stamp.source()))
-  }
+  claim if succeeds { result.size <= extent.area() }
+  claim if succeeds { result.all(stamp => stamp.fits(extent)) }
 
   var stamps = List<Stamp>(), cell = 0
   count = reader.number_up_to(extent.area())
@@ -141,7 +140,7 @@ fn read_stamps(edit reader: Reader, extent: Extent) -> List<Stamp> fails Refusal
     source_x = Side.of(target.x + unzigzag(reader.number())) else fail :malformed
     source_y = Side.of(target.y + unzigzag(reader.number())) else fail :malformed
     stamp = Stamp { style: Style.all[placement % Style.all.size], target, source_x, source_y }
-    if not extent.holds(stamp.source()) { fail :malformed }
+    if not stamp.fits(extent) { fail :malformed }
     stamps.push(stamp)
   }
 

@@ -24,6 +24,7 @@ pub fn Extent.locate(self, index: Int) -> (Side, Side) {
   require 0 <= index < @area()
 
   claim result.0 < @width, result.1 < @height
+  claim result.0 == index % @width, result.1 == index / @width
 
   (index % @width, index / @width)
 }
@@ -33,12 +34,31 @@ pub fn Extent.holds(self, rect: Rect) -> Bool {
   rect.x < rect.right() <= @width and rect.y < rect.bottom() <= @height
 }
 
+pub spec fn Extent.is_inside(self, cell: Int, rect: Rect) -> Bool {
+  @width > 0 and rect.x <= cell % @width < rect.right() and rect.y <= cell / @width < rect.bottom()
+}
+
 // Sets every cell of a rectangle, in a list that has an item for each cell of the grid.
 pub fn Extent.fill<T: Plain>(self, edit cells: [T], rect: Rect, value: T) {
   require cells.size == @area(), @holds(rect)
 
+  claim every cell in 0..cells.size {
+    identical(cells[cell], if @is_inside(cell, rect) { value } else { (old cells)[cell] })
+  }
+
   for y in rect.y..rect.bottom() {
+    invariant every cell in 0..cells.size {
+      identical(
+        cells[cell],
+        if @is_inside(cell, rect) and cell / @width < y { value } else { (old cells)[cell] },
+      )
+    }
+
     start = @index(rect.x, y)
+    prove every cell in 0..cells.size {
+      (start <= cell < start + rect.width) == (@is_inside(cell, rect) and cell / @width == y)
+    }
+
     cells[start..start + rect.width].fill(value)
   }
 }

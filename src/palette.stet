@@ -8,13 +8,17 @@ pub type Tile = u32
 pub const empty: Tile = 0
 
 // Each kind and facing that's in use, in order of kind and then facing.
-pub data Palette { parts: List<Part> }
+pub data Palette { parts: List<Part> } where parts.size <= Tile.max_value()
 
 pub fn Palette.cell(self, tile: Tile) -> Part? {
+  require tile <= @parts.size
+
   if tile == empty { none } else { @parts[tile - 1] }
 }
 
 pub fn Palette.tile_of(self, part: Part) -> Tile? {
+  claim if result is some(tile) { tile <= @parts.size }
+
   at = @parts.partition_point(other => key_of(other) < key_of(part))
   if @parts.get(at) == part { Tile(at + 1) } else { none }
 }

@@ -22,7 +22,8 @@ pub data Plan {
 // Whether every instruction stays inside the grid and the palette.
 pub spec fn Plan.is_in_bounds(self) -> Bool {
   @fills.all(fill => @extent.holds(fill.rect) and fill.tile <= @palette.parts.size)
-    and @stamps.all(stamp => @extent.holds(stamp.target) and @extent.holds(stamp.source()))
+    and @stamps.size <= @extent.area()
+    and @stamps.all(stamp => stamp.fits(@extent))
 }
 
 // How many cells and wires `expand` writes. Overlaps count each time.
@@ -36,11 +37,14 @@ pub fn Plan.work(self) -> i128 {
 pub fn Plan.expand(self) -> Building fails Refusal {
   proved require @is_in_bounds()
 
+  claim never panics
   claim succeeds or fails :malformed
+  claim if succeeds { result.cells.size == @extent.area() }
 
   wires = wiring.from_hops(unroll(@wiring), @extent)
   var tiles = paint(@extent, @fills)
   apply_stamps(edit tiles, @extent, @stamps, images_of(@palette))
+  prove every tile in tiles { tile <= @palette.parts.size }
   building = Building {
     width: u16(@extent.width),
     height: u16(@extent.height),
@@ -54,6 +58,12 @@ pub fn Plan.expand(self) -> Building fails Refusal {
 }
 
 fn paint(extent: Extent, fills: [Fill]) -> List<Tile> {
+  proved require fills.all(fill => extent.holds(fill.rect))
+
+  claim never panics
+  claim result.size == extent.area()
+  claim every tile in result { tile == empty or fills.any(fill => fill.tile == tile) }
+
   var tiles = List.filled(extent.area(), empty)
   for fill in fills { extent.fill(edit tiles, fill.rect, fill.tile) }
   tiles
@@ -62,10 +72,21 @@ fn paint(extent: Extent, fills: [Fill]) -> List<Tile> {
 // Copies cell by cell in reading order, and not stamp by stamp. A source that comes earlier in the
 // grid is then always finished, so stamps can copy one another, and a repeat can copy itself.
 fn apply_stamps(edit tiles: [Tile], extent: Extent, stamps: [Stamp], images: [Images]) {
+  proved require tiles.size == extent.area(), stamps.size <= extent.area()
+  proved require stamps.all(stamp => stamp.fits(extent))
+  proved require tiles.all(tile => tile < images.size)
+  proved require every image in images { image.tiles.all(tile => tile < images.size) }
+
+  claim never panics
+  claim tiles.all(tile => tile < images.size)
+
   for cell, owner in find_owners(extent, stamps) {
+    invariant tiles.all(tile => tile < images.size)
+
     position = owner else continue
     stamp = stamps[position]
     (x, y) = extent.locate(cell)
+    prove stamp.fits(extent) and extent.is_inside(cell, stamp.target)
     (source_x, source_y) = stamp.source_of(x, y)
     tiles[cell] = images[tiles[extent.index(source_x, source_y)]].under(stamp.style)
   }
@@ -73,6 +94,16 @@ fn apply_stamps(edit tiles: [Tile], extent: Extent, stamps: [Stamp], images: [Im
 
 // Returns the position of the last stamp that covers each cell.
 fn find_owners(extent: Extent, stamps: [Stamp]) -> List<u32?> {
+  proved require stamps.size <= extent.area(), stamps.all(stamp => stamp.fits(extent))
+
+  claim never panics
+  claim result.size == extent.area()
+  claim every cell, owner in result {
+    if owner is some(position) {
+      position < stamps.size and extent.is_inside(cell, stamps[position].target)
+    }
+  }
+
   var owners = List<u32?>.filled(extent.area(), none)
   for position, stamp in stamps { extent.fill(edit owners, stamp.target, some(u32(position))) }
   owners

@@ -1,14 +1,17 @@
 // A stamp is a repeat or a mirror image: a rectangle that takes its cells from another rectangle.
 
 import ./building { Facing, Part }
-import ./geometry { Rect, Side }
+import ./geometry { Extent, Rect, Side }
 import ./palette { Palette, Tile, empty }
 
 pub type Style = repeat | left_right_mirror | top_bottom_mirror
 
 pub data Stamp { style: Style, target: Rect, source_x: Side, source_y: Side }
 
-pub fn Stamp.source(self) -> Rect { Rect { ..@target, x: @source_x, y: @source_y } }
+// Whether both the target and the source are inside the grid.
+pub fn Stamp.fits(self, extent: Extent) -> Bool {
+  extent.holds(@target) and extent.holds(Rect { ..@target, x: @source_x, y: @source_y })
+}
 
 // Returns the cell that (x, y) is copied from. Outside the target, the same pattern carries on.
 pub fn Stamp.source_of(self, x: Side, y: Side) -> (Int, Int) {
@@ -42,6 +45,9 @@ pub fn Images.under(self, style: Style) -> Tile { @tiles[Int(style)] }
 // A part turns around only if the palette has it facing the other way. Games give walls and floors
 // one fixed facing, and if those turned too, no half of a house would mirror the other.
 pub fn images_of(palette: Palette) -> List<Images> {
+  claim result.size == palette.parts.size + 1
+  claim every images in result { images.tiles.all(tile => tile <= palette.parts.size) }
+
   var images: List<Images> = [Images { tiles: [empty; 3] }]
   for at, part in palette.parts {
     var tiles = [Tile(at + 1); 3]
