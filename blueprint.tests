@@ -34,6 +34,12 @@ test "a code that paints a small grid over and over is refused" {
   expect decode(repainted(256, 256, 100), roomy) fails :too_much_work
 }
 
+test "a code that stamps a small grid over and over is refused" {
+  var numbers: List<Int> = [256, 256, 0, 0, 100]
+  for _ in 0..100 { numbers.extend([0, 256, 256, 0, 0]) }
+  expect decode(forge(numbers + [0]), roomy) fails :too_much_work
+}
+
 test "a paste that's longer than the work limit isn't even read" {
   expect decode("see you at 8", Limits { ..roomy, max_work: 11 }) fails :too_much_work
   expect decode("see you at 8", Limits { ..roomy, max_work: 12 }) fails :not_a_code

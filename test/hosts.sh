@@ -16,6 +16,9 @@ dist/demo paste < dist/code.txt > dist/pasted.txt
 grep -v '^needs ' dist/pasted.txt | diff hosts/c/barracks.txt -
 grep -qx 'needs 12 of b' dist/pasted.txt
 
+# A code that's already in someone's chat has to keep its meaning, however the encoder changes.
+dist/demo paste < hosts/c/barracks.code | diff dist/pasted.txt -
+
 status=0
 cut -c 1-40 dist/code.txt | dist/demo paste 2> dist/refusal.txt || status=$?
 test "$status" = 1
