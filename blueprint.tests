@@ -118,3 +118,20 @@ test "repeated wires count as work" {
 test "a repeat of wires that don't exist is malformed" {
   expect decode(tangle(each(0, 2), 1), roomy) fails :malformed
 }
+
+// A row of rooms, each with a switch that's wired to two lamps.
+fn terrace(rooms: Int) -> Building {
+  rows = ["######", "#l__l#", "#_s_>#", "###+##"].map(row => row.repeat(rooms))
+  var building = sketch(rows.map(row => row[..]))
+  for x in 0..6 * rooms by 6 {
+    building.wires.extend([wire(x + 2, 2, x + 1, 1), wire(x + 2, 2, x + 4, 1)])
+  }
+
+  building
+}
+
+test "a hundred wired rooms take less than twice the code of one" {
+  code = encode(terrace(100))
+  expect code.size < 2 * encode(terrace(1)).size
+  expect decode(code, roomy).building == terrace(100)
+}
