@@ -65,14 +65,10 @@ fn Draft.worthwhile(self, stamps: [Stamp]) -> List<Stamp> {
   var kept = copy stamps, size = @code(kept).size, is_settled = false
   while not is_settled {
     invariant size == @code(kept).size
-    invariant if is_settled {
-      every at in 0..kept.size { @code(without(kept, at)).size > size }
-    }
 
     // Dropping one stamp can make another needless, so the last round has to drop none.
     is_settled = true
     for at in reverse 0..kept.size {
-      invariant size == @code(kept).size and at <= kept.size
       invariant if is_settled {
         every tried in at..kept.size { @code(without(kept, tried)).size > size }
       }

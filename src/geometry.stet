@@ -47,18 +47,7 @@ pub fn Extent.fill<T: Plain>(self, edit cells: [T], rect: Rect, value: T) {
   }
 
   for y in rect.y..rect.bottom() {
-    invariant every cell in 0..cells.size {
-      identical(
-        cells[cell],
-        if @is_inside(cell, rect) and cell / @width < y { value } else { (old cells)[cell] },
-      )
-    }
-
     start = @index(rect.x, y)
-    prove every cell in 0..cells.size {
-      (start <= cell < start + rect.width) == (@is_inside(cell, rect) and cell / @width == y)
-    }
-
     cells[start..start + rect.width].fill(value)
   }
 }

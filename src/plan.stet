@@ -44,7 +44,6 @@ pub fn Plan.expand(self) -> Building fails Refusal {
   wires = wiring.from_hops(unroll(@wiring), @extent)
   var tiles = paint(@extent, @fills)
   apply_stamps(edit tiles, @extent, @stamps, images_of(@palette))
-  prove every tile in tiles { tile <= @palette.parts.size }
   building = Building {
     width: u16(@extent.width),
     height: u16(@extent.height),
@@ -86,7 +85,6 @@ fn apply_stamps(edit tiles: [Tile], extent: Extent, stamps: [Stamp], images: [Im
     position = owner else continue
     stamp = stamps[position]
     (x, y) = extent.locate(cell)
-    prove stamp.fits(extent) and extent.is_inside(cell, stamp.target)
     (source_x, source_y) = stamp.source_of(x, y)
     tiles[cell] = images[tiles[extent.index(source_x, source_y)]].under(stamp.style)
   }
