@@ -18,3 +18,11 @@
 ## Other rules
 - A wire may be doubled, or join a part to itself.
 - A grid may have no cells. Empty margins are kept, and not trimmed.
+- ASCII spaces and newlines around a pasted code are ignored, but count as work. Any other text
+  around it, or a space inside it, gets it refused.
+- A paste that's longer than the work limit is refused unread, as too much work. Otherwise, a code
+  that's over both limits is refused for its cells.
+- A forged code whose wire ends on an empty cell is refused as malformed. That's found only once its
+  grid is built, so only for a code that's within the limits.
+- The encoder weighs only the most promising repeats and mirrors, as many as a fixed effort allows.
+  A building whose code is far too long for a chat may lose some that would have shortened it.
