@@ -68,6 +68,18 @@ int main(void) {
   each cell, plus its length and its wires. The costliest hostile codes that we tried took about
   25 ns and 42 bytes for each unit of work.
 - **A pasted code can name any kind of part,** so check the parts list before you build.
+- **A part whose facing is above 3 aborts the game** in `blueprint_encode`, so wrap a facing when you
+  turn it. So does a number that isn't a refusal, in `blueprint_explain`, and running out of memory.
+
+To survive an abort, make the call inside `blueprint_TRY`:
+```c
+blueprint_TextOrFlaw code;
+if (blueprint_TRY(NULL, code = blueprint_encode(&building)) != blueprint_RETURNED) {
+  puts(blueprint_stopped());  // There's no code to use or to free.
+}
+```
+A bad argument leaks nothing. For a lack of memory to leak nothing either, pass a zeroed
+`blueprint_Heap` in place of `NULL`, and free the result inside a `blueprint_TRY` with the same heap.
 
 A 64 by 64 town of five room designs takes 362 characters, 5 ms to encode and 0.1 ms to decode. At
 256 by 256 it's 3,107 characters, 160 ms and 0.6 ms. A random maze of that size takes over a second

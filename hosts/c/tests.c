@@ -1,18 +1,11 @@
 // Tests the library through its C header, as the game would call it.
 
-#include "blueprint.h"
+#include "checks.h"
 
-#include <stdio.h>
-#include <stdlib.h>
-#include <string.h>
-
-#define CHECK(condition)                                                      \
-  do {                                                                        \
-    if (!(condition)) {                                                       \
-      fprintf(stderr, "%s:%d: failed: %s\n", __FILE__, __LINE__, #condition); \
-      exit(1);                                                                \
-    }                                                                         \
-  } while (0)
+#include <signal.h>
+#include <sys/resource.h>
+#include <sys/wait.h>
+#include <unistd.h>
 
 static const blueprint_Limits no_limits = {.max_cells = INT64_MAX, .max_work = INT64_MAX};
 
@@ -94,9 +87,108 @@ static void test_clipboard_that_is_not_utf8(void) {
   CHECK(refusal(literal("BP1\xff\xfe\xff\xfe\xff\xfe\xff"), no_limits) == blueprint_Refusal_damaged);
 }
 
-int main(void) {
+static blueprint_Building one_part(blueprint_Facing facing) {
+  static blueprint_PartOrNone cell;
+  cell = part(7, facing);
+  return (blueprint_Building){.width = 1, .height = 1, .cells = {&cell, 1, 0}};
+}
+
+static void test_bad_facing_aborts(void) {
+  pid_t child = fork();
+  CHECK(child >= 0);
+  if (child == 0) {
+    // The abort is expected, so it should leave no core file and no message.
+    setrlimit(RLIMIT_CORE, &(struct rlimit){0, 0});
+    close(STDERR_FILENO);
+    blueprint_Building building = one_part(4);
+    blueprint_encode(&building);
+    _exit(0);
+  }
+
+  int status;
+  CHECK(waitpid(child, &status, 0) == child);
+  CHECK(WIFSIGNALED(status) && WTERMSIG(status) == SIGABRT);
+}
+
+static blueprint_TryStatus try_encode(blueprint_Heap *heap, const blueprint_Building *building) {
+  static blueprint_TextOrFlaw code;
+  blueprint_TryStatus status = blueprint_TRY(heap, code = blueprint_encode(building));
+  if (status != blueprint_RETURNED) return status;
+  CHECK(code.kind == blueprint_TextOrFlaw_ok);
+  return blueprint_TRY(heap, blueprint_drop_Text(&code.ok));
+}
+
+static blueprint_TryStatus try_decode(blueprint_Heap *heap, blueprint_Bytes pasted) {
+  static blueprint_DecodedOrRefusal decoded;
+  blueprint_TryStatus status = blueprint_TRY(heap, decoded = blueprint_decode(pasted, &no_limits));
+  if (status != blueprint_RETURNED) return status;
+  CHECK(decoded.kind == blueprint_DecodedOrRefusal_ok);
+  return blueprint_TRY(heap, blueprint_drop_Decoded(&decoded.ok));
+}
+
+static void test_game_survives_every_bad_facing(void) {
+  for (int facing = 0; facing <= UINT8_MAX; facing++) {
+    blueprint_Building building = one_part(facing);
+    CHECK(try_encode(NULL, &building) == (facing < 4 ? blueprint_RETURNED : blueprint_PANICKED));
+  }
+
+  CHECK(strlen(blueprint_stopped()) > 0);
   test_small_building();
-  test_null_lists();
-  test_clipboard_that_is_not_utf8();
+}
+
+static void test_empty_cell_may_hold_any_facing(void) {
+  blueprint_Building building = one_part(UINT8_MAX);
+  building.cells.data[0].is_some = false;
+  blueprint_Text code = round_trip(&building);
+  blueprint_drop_Text(&code);
+}
+
+static void test_game_survives_bad_refusal(void) {
+  CHECK(blueprint_TRY(NULL, blueprint_explain(blueprint_Refusal_too_much_work + 1)) ==
+        blueprint_PANICKED);
+}
+
+// Raises a heap's limit until each call fits, so that the calls stop at many different points.
+static void test_game_survives_lack_of_memory(void) {
+  blueprint_PartOrNone cells[64];
+  blueprint_Wire wires[16];
+  for (int i = 0; i < 64; i++) cells[i] = part(i % 8 + i / 16, i % 4);
+  for (int x = 0; x < 16; x++) wires[x] = (blueprint_Wire){.from = {x, 0}, .to = {x, 3}};
+  blueprint_Building building = {
+      .width = 16, .height = 4, .cells = {cells, 64, 0}, .wires = {wires, 16, 0}};
+  blueprint_Text code = round_trip(&building);
+  size_t held_for_code = bytes_held;
+
+  for (int is_decoding = 0; is_decoding <= 1; is_decoding++) {
+    for (size_t limit = 1;; limit += 64) {
+      blueprint_Heap heap = {.limit = limit};
+      blueprint_TryStatus status =
+          is_decoding ? try_decode(&heap, bytes_of(code)) : try_encode(&heap, &building);
+      CHECK(heap.size == 0 && bytes_held == held_for_code);
+      if (limit > 1 && status == blueprint_RETURNED) break;
+      CHECK(status == blueprint_OUT_OF_MEMORY && limit < 1 << 20);
+    }
+  }
+
+  blueprint_drop_Text(&code);
+}
+
+#define RUN(test)           \
+  do {                      \
+    test();                 \
+    CHECK(bytes_held == 0); \
+  } while (0)
+
+int main(void) {
+  blueprint_use_allocator(&counting_allocator);
+  RUN(test_small_building);
+  CHECK(peak_bytes > 0);  // Otherwise the library isn't using the allocator, and no leak would show.
+  RUN(test_null_lists);
+  RUN(test_clipboard_that_is_not_utf8);
+  RUN(test_bad_facing_aborts);
+  RUN(test_game_survives_every_bad_facing);
+  RUN(test_empty_cell_may_hold_any_facing);
+  RUN(test_game_survives_bad_refusal);
+  RUN(test_game_survives_lack_of_memory);
   puts("The C tests passed.");
 }

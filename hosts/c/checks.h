@@ -1,0 +1,57 @@
+// What the C tests share: a check that ends the run, and an allocator that counts.
+
+#include "blueprint.h"
+
+#include <stdio.h>
+#include <stdlib.h>
+#include <string.h>
+
+#define CHECK(condition)                                                      \
+  do {                                                                        \
+    if (!(condition)) {                                                       \
+      fprintf(stderr, "%s:%d: failed: %s\n", __FILE__, __LINE__, #condition); \
+      exit(1);                                                                \
+    }                                                                         \
+  } while (0)
+
+// How many bytes the library holds, and the most that it has held.
+static size_t bytes_held, peak_bytes;
+
+// This comes before each block.
+typedef union {
+  size_t size;
+  max_align_t alignment;
+} BlockHeader;
+
+static void *counted_allocate(size_t size) {
+  BlockHeader *header = calloc(1, sizeof *header + size);
+  CHECK(header);
+  header->size = size;
+  bytes_held += size;
+  if (bytes_held > peak_bytes) peak_bytes = bytes_held;
+  return header + 1;
+}
+
+static void counted_release(void *block) {
+  if (!block) return;
+  BlockHeader *header = (BlockHeader *)block - 1;
+  bytes_held -= header->size;
+  free(header);
+}
+
+// It always moves the block, so the peak is that of the least helpful realloc.
+static void *counted_resize(void *block, size_t size) {
+  void *moved = counted_allocate(size);
+  if (!block) return moved;
+  size_t old_size = ((BlockHeader *)block - 1)->size;
+  memcpy(moved, block, old_size < size ? old_size : size);
+  counted_release(block);
+  return moved;
+}
+
+static const blueprint_Allocator counting_allocator = {
+    .allocate = counted_allocate,
+    .allocate_zeros = counted_allocate,
+    .resize = counted_resize,
+    .release = counted_release,
+};
