@@ -65,8 +65,9 @@ int main(void) {
 - **`max_cells`** limits the width times the height. Each side can be up to 65,535.
 - **`max_work`** limits the sum of the bytes pasted, the cells in the grid, the cells that each
   rectangle, repeat and mirror covers, and the wires. A code from this encoder needs at most 11 for
-  each cell, plus its length and its wires. The costliest hostile codes that we tried took about
-  25 ns and 42 bytes for each unit of work.
+  each cell, plus its length and its wires. Allow 8 KB, plus 100 bytes for each unit of work. The
+  slowest hostile codes that we tried took about 100 ns a unit. For a code that's over a limit, only
+  the bytes pasted count toward those costs.
 - **A pasted code can name any kind of part,** so check the parts list before you build.
 - **A part whose facing is above 3 aborts the game** in `blueprint_encode`, so wrap a facing when you
   turn it. So does a number that isn't a refusal, in `blueprint_explain`, and running out of memory.
@@ -112,4 +113,4 @@ would be a bug here. `blueprint_TRY` lets a game survive an abort.
 - That a code with a changed, missing or swapped character, or one that's cut short, is refused. The
   checksum is a CRC-32, which catches accidents and not forgery.
 - That codes mean what FORMAT.md says, against a second, plain decoder in the tests.
-- That decoding's time and memory follow its work. That was measured by hand.
+- That decoding's time and memory follow its work, on the hostile codes in hosts/c/costs.c.

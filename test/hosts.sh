@@ -1,14 +1,15 @@
 #!/bin/sh
-# Builds the library for C, and runs the C tests, the large grids and the demo against it.
+# Builds the library for C, and runs the C tests, the hostile codes, the large grids and the demo.
 set -eu
 
 stet build --lib c blueprint.stet -o dist
-for program in tests bench demo; do
+for program in tests costs bench demo; do
   cc -O2 -Wall -Wextra -Werror -iquote dist "hosts/c/$program.c" dist/libblueprint.a -pthread \
     -o "dist/$program"
 done
 
 dist/tests
+dist/costs
 dist/bench 256
 
 dist/demo copy < hosts/c/barracks.txt > dist/code.txt

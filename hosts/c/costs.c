@@ -1,0 +1,177 @@
+// Pastes hostile codes, and checks what each one costs the game. A code that's refused before its
+// grid is built may cost only in proportion to its length, and any other in proportion to its work.
+
+#include "checks.h"
+
+#include <time.h>
+
+// README.md gives the bound on memory. The one on time is loose enough for a slow, busy machine, and
+// the codes are large enough that anything quadratic would still be far over it.
+enum { BASE_BYTES = 8192, BYTES_PER_UNIT = 100, BASE_NS = 20000000, NS_PER_UNIT = 1000 };
+
+// MANY is just past a power of two, where a list has the most spare room.
+enum { VAST = UINT16_MAX, SIDE = 513, AREA = SIDE * SIDE, MANY = (1 << 18) + 1, COATS = 100 };
+
+static const char letters[] = "abcdefghijklmnopqrstuvwxyzABCDEFGHIJKLMNOPQRSTUVWXYZ";
+
+// The code that's being forged, as FORMAT.md describes.
+static char code[1 << 22] = "BP1";
+static size_t code_size = 3;
+
+static void write_numbers(size_t times, const int64_t *numbers, size_t count) {
+  for (size_t i = 0; i < times * count; i++) {
+    long long number = numbers[i % count];
+    CHECK(code_size + 32 < sizeof code);
+    if (number >= 52) code_size += sprintf(code + code_size, "%lld", number / 52);
+    code[code_size++] = letters[number % 52];
+  }
+}
+
+#define REPEAT(times, ...) \
+  write_numbers(times, (int64_t[]){__VA_ARGS__}, sizeof(int64_t[]){__VA_ARGS__} / sizeof(int64_t))
+#define WRITE(...) REPEAT(1, __VA_ARGS__)
+
+// Adds the checksum. The next number that's written starts a new code.
+static blueprint_Bytes seal(void) {
+  uint32_t crc = UINT32_MAX;
+  for (size_t i = 0; i < code_size; i++) {
+    crc ^= (uint8_t)code[i];
+    for (int bit = 0; bit < 8; bit++) crc = crc >> 1 ^ (crc & 1 ? 0xedb88320 : 0);
+  }
+
+  crc = ~crc;
+  for (int i = 0; i < 6; i++, crc /= 52) code[code_size++] = letters[crc % 52];
+  blueprint_Bytes sealed = {(const uint8_t *)code, code_size};
+  code_size = 3;
+  return sealed;
+}
+
+enum { ACCEPTED = -1 };
+
+// Returns the refusal, or ACCEPTED, having checked that the call cost no more than these units.
+static int decode_within(const char *name, blueprint_Bytes pasted, blueprint_Limits limits,
+                         size_t units) {
+  peak_bytes = 0;
+  clock_t started = clock();
+  blueprint_DecodedOrRefusal decoded = blueprint_decode(pasted, &limits);
+  double ns = 1e9 * (clock() - started) / CLOCKS_PER_SEC;
+  bool is_accepted = decoded.kind == blueprint_DecodedOrRefusal_ok;
+  if (is_accepted) blueprint_drop_Decoded(&decoded.ok);
+
+  printf("%-16s %-8s %9zu units %9zu bytes %10.0f ns\n", name, is_accepted ? "accepted" : "refused",
+         units, peak_bytes, ns);
+  CHECK(bytes_held == 0);
+  CHECK(peak_bytes <= BASE_BYTES + BYTES_PER_UNIT * units);
+  CHECK(ns <= BASE_NS + NS_PER_UNIT * (double)units);
+  return is_accepted ? ACCEPTED : decoded.failed;
+}
+
+// Pastes the forged code with each limit just too low. `work` leaves out the code's own length.
+static blueprint_Bytes check_refusals(const char *name, int64_t cells, int64_t work) {
+  blueprint_Bytes pasted = seal();
+  int64_t size = pasted.size;
+  CHECK(decode_within(name, pasted, (blueprint_Limits){cells - 1, INT64_MAX}, size) ==
+        blueprint_Refusal_too_many_cells);
+  CHECK(decode_within(name, pasted, (blueprint_Limits){cells, size + work - 1}, size) ==
+        blueprint_Refusal_too_much_work);
+  CHECK(decode_within(name, pasted, (blueprint_Limits){cells, size - 1}, 0) ==
+        blueprint_Refusal_too_much_work);
+  CHECK(peak_bytes == 0);
+  return pasted;
+}
+
+// Does the same, and then pastes it with limits that just let it be built.
+static void check_building(const char *name, int64_t cells, int64_t work, int outcome) {
+  blueprint_Bytes pasted = check_refusals(name, cells, work);
+  int64_t units = pasted.size + work;
+  CHECK(decode_within(name, pasted, (blueprint_Limits){cells, units}, units) == outcome);
+}
+
+static void check_malformed(const char *name) {
+  blueprint_Bytes pasted = seal();
+  CHECK(decode_within(name, pasted, (blueprint_Limits){INT64_MAX, INT64_MAX}, pasted.size) ==
+        blueprint_Refusal_malformed);
+}
+
+static void test_short_codes_for_vast_buildings(void) {
+  int64_t area = (int64_t)VAST * VAST, most = INT64_C(1) << 40;
+  WRITE(VAST, VAST, 1, 0, 1, 4, VAST, VAST, 1, 1, 0, VAST, VAST, 0, 0, 0);
+  check_refusals("vast grid", area, 3 * area);
+
+  WRITE(1, 1, 1, 0, 1, 1, 0, 2, 1, 0, 0, 1, most);
+  check_refusals("endless wires", 1, 3 + most);
+
+  // Each of the four lists in turn says that it's huge, and then the code ends.
+  for (int lists_before = 0; lists_before < 4; lists_before++) {
+    WRITE(VAST, VAST);
+    REPEAT(lists_before, 0);
+    WRITE(area);
+    check_malformed("false count");
+  }
+}
+
+static void test_long_codes(void) {
+  WRITE(SIDE, SIDE, MANY);
+  REPEAT(MANY, 0);
+  WRITE(0, 0, 0);
+  check_building("long palette", AREA, AREA, ACCEPTED);
+
+  WRITE(SIDE, SIDE, 1, 0, MANY);
+  REPEAT(MANY, 1);
+  WRITE(0, 0);
+  check_building("tiny fills", AREA, AREA + MANY, ACCEPTED);
+
+  // The kinds are shuffled, so that the parts list has to be sorted.
+  WRITE(SIDE, SIDE, MANY);
+  REPEAT(MANY, 3);
+  WRITE(MANY);
+  for (int64_t cell = 0; cell < MANY; cell++) WRITE(1 + cell * 100003 % MANY);
+  WRITE(0, 0);
+  check_building("unique kinds", AREA, AREA + MANY, ACCEPTED);
+
+  WRITE(SIDE, SIDE, 0, 0, MANY);
+  REPEAT(MANY, 3, 1, 1, 0, 0);
+  WRITE(0);
+  check_building("tiny stamps", AREA, AREA + MANY, ACCEPTED);
+
+  WRITE(1, 1, 1, 0, 1, 1, 0, MANY);
+  REPEAT(MANY, 1, 0);
+  check_building("single wires", 1, 2 + MANY, ACCEPTED);
+
+  WRITE(1, 1, 1, 0, 1, 1, 0, MANY, 1, 0);
+  REPEAT(MANY - 1, 0, 1, 0);
+  check_building("empty repeats", 1, 3, ACCEPTED);
+
+  memset(code + code_size, '0', MANY);
+  code_size += MANY;
+  check_malformed("endless numeral");
+}
+
+static void test_short_codes_with_much_work(void) {
+  WRITE(SIDE, SIDE, 0, 0, 0, 0);
+  check_building("empty grid", AREA, AREA, ACCEPTED);
+
+  WRITE(SIDE, SIDE, 1, 0, COATS);
+  REPEAT(COATS, 4, SIDE - COATS, SIDE, 1);
+  WRITE(0, 0);
+  check_building("repainted", AREA, AREA + COATS * (SIDE - COATS) * SIDE, ACCEPTED);
+
+  WRITE(4, VAST, 0, 0, COATS);
+  REPEAT(COATS, 2, 1, VAST, 2, 0);
+  WRITE(0);
+  check_building("thin mirrors", 4 * VAST, (4 + COATS) * VAST, ACCEPTED);
+
+  WRITE(1, 1, 1, 0, 1, 1, 0, 2, 1, 0, 0, 1, MANY - 1);
+  check_building("repeated wires", 1, 2 + MANY, ACCEPTED);
+
+  WRITE(1, 1, 0, 0, 0, 2, 1, 0, 0, 1, MANY - 1);
+  check_building("loose wires", 1, 1 + MANY, blueprint_Refusal_malformed);
+}
+
+int main(void) {
+  blueprint_use_allocator(&counting_allocator);
+  test_short_codes_for_vast_buildings();
+  test_long_codes();
+  test_short_codes_with_much_work();
+  puts("The costs are within their bounds.");
+}
