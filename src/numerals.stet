@@ -25,13 +25,45 @@ fn letter_value(byte: u8) -> Letter? {
   }
 }
 
+pub spec fn numeral(number: Int) -> List<u8> {
+  claim result.size > 0 and is_alphanumeric(result)
+
+  digits_of(number / letter_count) + [letter(max(number, 0) % letter_count)]
+}
+
+spec fn digits_of(number: Int) -> List<u8> {
+  claim every byte in result { '0' <= byte <= '9' }
+  claim number < 0 or value_of(result) == number
+
+  if number <= 0 { [] } else { digits_of(number / 10) + [u8('0' + number % 10)] }
+}
+
+spec fn value_of(digits: [u8]) -> Int {
+  claim result >= 0
+
+  last = digits.last() else return 0
+  value_of(digits[..digits.size - 1]) * 10 + max(last - '0', 0)
+}
+
+proof fn value_grows(digits: [u8]) {
+  claim every end in 0..=digits.size { value_of(digits[..end]) <= value_of(digits) }
+}
+
+pub spec fn is_alphanumeric(text: [u8]) -> Bool {
+  every byte in text { byte is 'a'..='z' | 'A'..='Z' | '0'..='9' }
+}
+
 pub fn write(edit out: List<u8>, number: Number) {
+  claim out == old out + numeral(number)
+
   write_digits(edit out, number / letter_count)
   out.push(letter(number % letter_count))
 }
 
 // Zero has no digits.
 fn write_digits(edit out: List<u8>, number: Number) {
+  claim out == old out + digits_of(number)
+
   if number == 0 { return }
   write_digits(edit out, number / 10)
   out.push(u8('0' + number % 10))
@@ -54,9 +86,35 @@ pub data Reader { rest: [u8] }
 
 pub fn Reader.number(edit self) -> Number fails Refusal {
   claim if succeeds { @rest.size < old @rest.size }
+  claim every number: Number {
+    if (old @rest).starts_with(numeral(number)) {
+      succeeds and result == number and old @rest == numeral(number) + @rest
+    }
+  }
 
   var digits: Number = 0
   for at, byte in @rest {
+    invariant @rest == old @rest
+    invariant digits == value_of(@rest[..at])
+    invariant every digit in @rest[..at] { '0' <= digit <= '9' }
+
+    prove every number: Number {
+      if @rest.starts_with(numeral(number)) {
+        if byte is '0'..='9' {
+          value_of(@rest[..at + 1]) <= number
+        } else {
+          byte == letter(number % letter_count) and digits == number / letter_count
+        }
+      }
+    } by {
+      spec high = digits_of(number / letter_count)
+      value_grows(high)
+      prove @rest[high.size] == letter(number % letter_count)
+      prove at <= high.size
+      prove @rest[..at] == high[..at]
+      prove at == high.size or @rest[..at + 1] == high[..at + 1]
+    }
+
     if letter_value(byte) is some(value) {
       @rest = @rest[at + 1..]
       return Number.of(digits * letter_count + value) else fail :malformed
