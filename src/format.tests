@@ -35,27 +35,27 @@ test "the largest kind fits in a palette, and a larger one is malformed" {
 }
 
 // Reads a code for a 2 by 2 grid with one kind of part, and this fill.
-fn read_fill(numbers: [Int]) -> Plan { read(forge([2, 2, 1, 0, 1] + numbers + [0, 0])) }
+fn read_with_fill(numbers: [Int]) -> Plan { read(forge([2, 2, 1, 0, 1] + numbers + [0, 0])) }
 
 test "a fill has to stay inside the grid and the palette" {
-  expect read_fill([4, 2, 2, 1]).fills.size == 1
+  expect read_with_fill([4, 2, 2, 1]).fills.size == 1
 
-  expect read_fill([4, 3, 2, 1]) fails :malformed  // Too wide.
-  expect read_fill([4, 2, 3, 1]) fails :malformed  // Too tall.
-  expect read_fill([4, 0, 2, 1]) fails :malformed  // No cells.
-  expect read_fill([4, 2, 2, 2]) fails :malformed  // No such tile.
-  expect read_fill([17, 1]) fails :malformed       // Past the last cell.
+  expect read_with_fill([4, 3, 2, 1]) fails :malformed  // Too wide.
+  expect read_with_fill([4, 2, 3, 1]) fails :malformed  // Too tall.
+  expect read_with_fill([4, 0, 2, 1]) fails :malformed  // No cells.
+  expect read_with_fill([4, 2, 2, 2]) fails :malformed  // No such tile.
+  expect read_with_fill([17, 1]) fails :malformed       // Past the last cell.
 }
 
 // Reads a code for an empty 4 by 2 grid with this stamp.
-fn read_stamp(numbers: [Int]) -> Plan { read(forge([4, 2, 0, 0, 1] + numbers + [0])) }
+fn read_with_stamp(numbers: [Int]) -> Plan { read(forge([4, 2, 0, 0, 1] + numbers + [0])) }
 
 test "a stamp's target and source have to be inside the grid" {
-  expect read_stamp([6, 2, 2, zigzag(-2), 0]).stamps.size == 1
+  expect read_with_stamp([6, 2, 2, zigzag(-2), 0]).stamps.size == 1
 
-  expect read_stamp([6, 3, 2, zigzag(-2), 0]) fails :malformed
+  expect read_with_stamp([6, 3, 2, zigzag(-2), 0]) fails :malformed
   (across, down) = each((-3, 0), (1, 0), (-2, -1), (-2, 1))
-  expect read_stamp([6, 2, 2, zigzag(across), zigzag(down)]) fails :malformed
+  expect read_with_stamp([6, 2, 2, zigzag(across), zigzag(down)]) fails :malformed
 }
 
 test "a body has to hold just what its counts say" {

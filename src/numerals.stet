@@ -26,6 +26,8 @@ fn letter_value(byte: u8) -> Letter? {
 }
 
 pub spec fn numeral(number: Int) -> List<u8> {
+  opaque
+
   claim result.size > 0 and is_alphanumeric(result)
 
   digits_of(number / letter_count) + [letter(max(number, 0) % letter_count)]
@@ -129,6 +131,11 @@ pub fn Reader.number(edit self) -> Number fails Refusal {
 
 pub fn Reader.number_up_to(edit self, largest: Int) -> Number fails Refusal {
   claim if succeeds { result <= largest and @rest.size < old @rest.size }
+  claim every number: Number {
+    if number <= largest and (old @rest).starts_with(numeral(number)) {
+      succeeds and result == number and old @rest == numeral(number) + @rest
+    }
+  }
 
   number = @number()
   if number > largest { fail :malformed }

@@ -10,6 +10,12 @@ pub const empty: Tile = 0
 // Each kind and facing that's in use, in order of kind and then facing.
 pub data Palette { parts: List<Part> } where parts.size <= Tile.max_value()
 
+pub spec fn Palette.is_sorted(self) -> Bool {
+  every later in 0..@parts.size {
+    every earlier in 0..later { key_of(@parts[earlier]) < key_of(@parts[later]) }
+  }
+}
+
 pub fn Palette.cell(self, tile: Tile) -> Part? {
   require tile <= @parts.size
 
