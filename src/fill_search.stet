@@ -7,7 +7,8 @@
 import ./geometry { Edge, Extent, Rect }
 import ./grid { Grid }
 import ./palette { Tile, empty }
-import ./plan { Fill }
+import ./plan { Fill, painted }
+import ./spelling { can_spell_fills, cell_after }
 
 // No cell is painted more often than this, so a code's work stays in proportion to its grid, even
 // for a hundred walls inside one another.
@@ -25,13 +26,30 @@ type Stroke { rect: Rect, gain: Int }
 
 // Paints every cell that isn't in one of the stamped rectangles.
 pub fn find_fills(grid: Grid, stamped: [Rect]) -> List<Fill> {
+  claim if grid.is_sound() {
+    can_spell_fills(result, grid.extent, grid.palette.parts.size)
+  }
+
+  claim every cell, tile in grid.tiles {
+    painted(grid.extent, result, cell) == tile
+      or stamped.any(rect => grid.extent.is_inside(cell, rect))
+  }
+
   var canvas = Canvas { extent: grid.extent, spots: grid.tiles.map(wanted => Spot { wanted }) }
   for rect in stamped {
+    invariant canvas.is_for(grid, stamped) and canvas.shows([])
+
     grid.extent.fill(edit canvas.spots, rect, Spot { wanted: none })
   }
 
   var fills = List<Fill>()
   for cell, tile in grid.tiles {
+    invariant canvas.is_for(grid, stamped)
+    invariant canvas.shows(fills)
+    invariant every earlier in 0..cell { canvas.spots[earlier].is_done() }
+    invariant cell_after(fills, fills.size, grid.extent) <= cell
+    invariant if grid.is_sound() { can_spell_fills(fills, grid.extent, grid.palette.parts.size) }
+
     if canvas.spots[cell].is_done() { continue }
     (x, y) = grid.extent.locate(cell)
     fill = Fill { rect: canvas.best_rect(Rect.of_cell(x, y), tile), tile }
@@ -40,6 +58,23 @@ pub fn find_fills(grid: Grid, stamped: [Rect]) -> List<Fill> {
   }
 
   fills
+}
+
+// Whether each spot wants its tile of the grid, unless it's stamped.
+spec fn Canvas.is_for(self, grid: Grid, stamped: [Rect]) -> Bool {
+  @extent == grid.extent
+    and @spots.size == grid.tiles.size
+    and (every cell, spot in @spots {
+      if spot.wanted is some(tile) {
+        tile == grid.tiles[cell]
+      } else {
+        stamped.any(rect => @extent.is_inside(cell, rect))
+      }
+    })
+}
+
+spec fn Canvas.shows(self, fills: [Fill]) -> Bool {
+  every cell, spot in @spots { spot.painted == painted(@extent, fills, cell) }
 }
 
 fn Spot.is_done(self) -> Bool { @wanted is none or @wanted == @painted }
@@ -52,6 +87,10 @@ fn Spot.gain(self, tile: Tile) -> Int? {
 }
 
 fn Canvas.best_rect(self, first_cell: Rect, tile: Tile) -> Rect {
+  proved require @extent.holds(first_cell)
+
+  claim @extent.holds(result) and result.x == first_cell.x and result.y == first_cell.y
+
   start = Stroke { rect: first_cell, gain: 1 }
   across_first = @stretch(@stretch(start, :right, tile), :bottom, tile)
   down_first = @stretch(@stretch(start, :bottom, tile), :right, tile)
@@ -63,6 +102,12 @@ fn Canvas.best_rect(self, first_cell: Rect, tile: Tile) -> Rect {
 
 // Moves one edge of a stroke outward, to where its gain is greatest.
 fn Canvas.stretch(self, start: Stroke, edge: Edge, tile: Tile) -> Stroke {
+  proved require @extent.holds(start.rect), edge is :right | :bottom
+
+  claim @extent.holds(result.rect)
+    and result.rect.x == start.rect.x
+    and result.rect.y == start.rect.y
+
   var best = start, stroke = start, misses = 0
   while misses < patience {
     strip = @extent.strip_beside(stroke.rect, edge) else break
@@ -90,6 +135,17 @@ fn Canvas.gain(self, rect: Rect, tile: Tile) -> Int? {
 }
 
 fn Canvas.paint(edit self, fill: Fill) {
+  proved require @extent.holds(fill.rect)
+
+  claim every cell, spot in @spots {
+    was = (old @spots)[cell]
+    if @extent.is_inside(cell, fill.rect) {
+      spot.wanted == was.wanted and spot.painted == fill.tile and spot.coats == was.coats + 1
+    } else {
+      spot == was
+    }
+  }
+
   for y in fill.rect.y..fill.rect.bottom() {
     start = @extent.index(fill.rect.x, y)
     for edit spot in @spots[start..start + fill.rect.width] {

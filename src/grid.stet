@@ -6,7 +6,21 @@ import ./palette { Palette, PartKey, Tile, empty, key_of, part_of }
 
 pub data Grid { extent: Extent, palette: Palette, tiles: List<Tile> }
 
+pub spec fn Grid.is_sound(self) -> Bool {
+  @tiles.size == @extent.area()
+    and @tiles.all(tile => tile <= @palette.parts.size)
+    and @palette.parts.size <= @extent.area()
+    and @palette.is_sorted()
+}
+
 pub fn Grid.of(building: Building) -> Grid {
+  claim result.extent.width == building.width, result.extent.height == building.height
+  claim if building.cells.size == result.extent.area() { result.is_sound() }
+  claim result.tiles.size == building.cells.size
+  claim every at, tile in result.tiles {
+    tile <= result.palette.parts.size and result.palette.cell(tile) == building.cells[at]
+  }
+
   var used = Set<PartKey>()
   for cell in building.cells {
     if cell is some(part) { used.add(key_of(part)) }

@@ -56,15 +56,31 @@ pub fn Plan.expand(self) -> Building fails Refusal {
   building
 }
 
+// The tile of the last fill that covers the cell.
+pub spec fn painted(extent: Extent, fills: [Fill], cell: Int) -> Tile {
+  fill = fills.last() else return empty
+  if extent.is_inside(cell, fill.rect) {
+    fill.tile
+  } else {
+    painted(extent, fills[..fills.size - 1], cell)
+  }
+}
+
 fn paint(extent: Extent, fills: [Fill]) -> List<Tile> {
   proved require fills.all(fill => extent.holds(fill.rect))
 
   claim never panics
   claim result.size == extent.area()
   claim every tile in result { tile == empty or fills.any(fill => fill.tile == tile) }
+  claim every cell, tile in result { tile == painted(extent, fills, cell) }
 
   var tiles = List.filled(extent.area(), empty)
-  for fill in fills { extent.fill(edit tiles, fill.rect, fill.tile) }
+  for at, fill in fills {
+    invariant every cell, tile in tiles { tile == painted(extent, fills[..at], cell) }
+
+    extent.fill(edit tiles, fill.rect, fill.tile)
+  }
+
   tiles
 }
 
