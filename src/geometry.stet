@@ -58,6 +58,11 @@ pub fn Rect.area(self) -> Area { @width * @height }
 pub fn Rect.right(self) -> Int { @x + @width }
 pub fn Rect.bottom(self) -> Int { @y + @height }
 
+// Whether the other rectangle has at least one cell, and none outside this one.
+pub spec fn Rect.encloses(self, other: Rect) -> Bool {
+  @x <= other.x < other.right() <= @right() and @y <= other.y < other.bottom() <= @bottom()
+}
+
 pub type Edge = left | top | right | bottom
 
 // Returns the line of cells that lies along the outside of an edge, or none at the grid's border.

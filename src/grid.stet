@@ -1,8 +1,9 @@
 // A building's cells as tiles, which is the form that the encoder searches.
 
 import ./building { Building }
-import ./geometry { Extent }
+import ./geometry { Extent, Rect, Side }
 import ./palette { Palette, PartKey, Tile, empty, key_of, part_of }
+import ./stamp { Images, Stamp }
 
 pub data Grid { extent: Extent, palette: Palette, tiles: List<Tile> }
 
@@ -39,6 +40,35 @@ pub fn Grid.of(building: Building) -> Grid {
 pub fn Grid.tile_at(self, x: Int, y: Int) -> Tile? {
   if 0 <= x < @extent.width and 0 <= y < @extent.height {
     @tiles[@extent.index(x, y)]
+  } else {
+    none
+  }
+}
+
+// Whether the stamp would give (x, y) its tile, by copying a cell that comes earlier.
+pub spec fn Grid.agrees_at(self, images: [Images], stamp: Stamp, x: Int, y: Int) -> Bool {
+  tile = @tile_or_none(x, y) else return false
+  (source_x, source_y) = stamp.source_of(x, y)
+  source = @tile_or_none(source_x, source_y) else return false
+  (source_y < y or (source_y == y and source_x < x))
+    and images.get(source) is some(image)
+    and image.under(stamp.style) == tile
+}
+
+pub spec fn Grid.agrees_in(self, images: [Images], stamp: Stamp, rect: Rect) -> Bool {
+  @extent.holds(rect)
+    and (every y in rect.y..rect.bottom() {
+      every x in rect.x..rect.right() { @agrees_at(images, stamp, x, y) }
+    })
+}
+
+pub spec fn Grid.agrees_with(self, images: [Images], stamp: Stamp) -> Bool {
+  stamp.fits(@extent) and @agrees_in(images, stamp, stamp.target)
+}
+
+spec fn Grid.tile_or_none(self, x: Int, y: Int) -> Tile? {
+  if 0 <= x < @extent.width and 0 <= y < @extent.height {
+    @tiles.get(y * @extent.width + x)
   } else {
     none
   }

@@ -2,6 +2,7 @@
 
 import ./building { Building }
 import ./geometry { Extent, Rect }
+import ./grid { Grid }
 import ./palette { Palette, Tile, empty }
 import ./refusal { Refusal }
 import ./stamp { Images, Stamp, images_of }
@@ -84,6 +85,15 @@ fn paint(extent: Extent, fills: [Fill]) -> List<Tile> {
   tiles
 }
 
+// Whether the stamps agree with the grid, and cover every cell where the tiles differ from it.
+spec fn complete(stamps: [Stamp], images: [Images], tiles: [Tile], grid: Grid) -> Bool {
+  tiles.size == grid.tiles.size
+    and (every stamp in stamps { grid.agrees_with(images, stamp) })
+    and (every cell, tile in tiles {
+      tile == grid.tiles[cell] or stamps.any(stamp => grid.extent.is_inside(cell, stamp.target))
+    })
+}
+
 // Copies cell by cell in reading order, and not stamp by stamp. A source that comes earlier in the
 // grid is then always finished, so stamps can copy one another, and a repeat can copy itself.
 fn apply_stamps(edit tiles: [Tile], extent: Extent, stamps: [Stamp], images: [Images]) {
@@ -94,9 +104,18 @@ fn apply_stamps(edit tiles: [Tile], extent: Extent, stamps: [Stamp], images: [Im
 
   claim never panics
   claim tiles.all(tile => tile < images.size)
+  claim every grid: Grid {
+    if grid.extent == extent and complete(stamps, images, old tiles, grid) { tiles == grid.tiles }
+  }
 
   for cell, owner in find_owners(extent, stamps) {
     invariant tiles.all(tile => tile < images.size)
+    invariant every later in cell..tiles.size { tiles[later] == (old tiles)[later] }
+    invariant every grid: Grid {
+      if grid.extent == extent and complete(stamps, images, old tiles, grid) {
+        every done in 0..cell { tiles[done] == grid.tiles[done] }
+      }
+    }
 
     position = owner else continue
     stamp = stamps[position]
@@ -115,6 +134,8 @@ fn find_owners(extent: Extent, stamps: [Stamp]) -> List<u32?> {
   claim every cell, owner in result {
     if owner is some(position) {
       position < stamps.size and extent.is_inside(cell, stamps[position].target)
+    } else {
+      every stamp in stamps { not extent.is_inside(cell, stamp.target) }
     }
   }
 

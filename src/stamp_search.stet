@@ -39,9 +39,15 @@ type Search {
 
 // Returns the stamps that cover the most corners first.
 pub fn propose_stamps(grid: Grid) -> List<Stamp> {
+  claim every stamp in result { grid.agrees_with(images_of(grid.palette), stamp) }
+  claim result.size <= grid.tiles.size
+
   var search = Search.new(grid), proposals = List<Proposal>()
   var sightings = Sightings(search.is_corner.count(is_corner => is_corner) * Style.all.size)
   for cell, tile in grid.tiles {
+    invariant proposals.size <= cell
+    invariant every proposal in proposals { grid.agrees_with(search.images, proposal.stamp) }
+
     if tile == empty { continue }
     (x, y) = grid.extent.locate(cell)
     patch = patch_around(grid, x, y)
@@ -112,8 +118,12 @@ fn Search.image(self, patch: Patch, style: Style) -> Patch {
 }
 
 fn Search.best_match(edit self, sightings: Sightings, wanted: u32, x: Side, y: Side) -> Proposal? {
+  claim if result is some(found) { @grid.agrees_with(@images, found.stamp) }
+
   var best: Proposal? = none
   sightings.each_of(wanted, seen => {
+    invariant if best is some(found) { @grid.agrees_with(@images, found.stamp) }
+
     seed = Stamp {
       style: seen.style,
       target: Rect.of_cell(x, y),
@@ -140,9 +150,17 @@ fn Proposal.merit(self) -> (Int, Int) { (@new_corners, @corners) }
 
 // Moves each edge of the seed's target outward in turn, until none of them can move.
 fn Search.grow(edit self, seed: Stamp) -> Rect {
+  proved require @grid.agrees_in(@images, seed, seed.target)
+
+  claim @grid.agrees_in(@images, seed, result) and result.encloses(seed.target)
+
   var rect = seed.target, can_move = [true; 4]
   while can_move.has(true) {
+    invariant @grid.agrees_in(@images, seed, rect) and rect.encloses(seed.target)
+
     for at, edge in Edge.all {
+      invariant @grid.agrees_in(@images, seed, rect) and rect.encloses(seed.target)
+
       if can_move[at]
           and @grid.extent.strip_beside(rect, edge) is some(strip)
           and @matches(seed, strip) {
@@ -158,6 +176,10 @@ fn Search.grow(edit self, seed: Stamp) -> Rect {
 
 // Whether the stamp would get every cell of the strip right, if it reached that far.
 fn Search.matches(edit self, stamp: Stamp, strip: Rect) -> Bool {
+  claim if result and strip.width > 0 and strip.height > 0 {
+    @grid.agrees_in(@images, stamp, strip)
+  }
+
   if strip.area() > @comparisons_left { return false }
   @comparisons_left -= strip.area()
 
@@ -175,9 +197,17 @@ fn Search.matches(edit self, stamp: Stamp, strip: Rect) -> Bool {
 
 // Counts the corners in a match, and trims off its empty margins.
 fn Search.appraise(self, seed: Stamp, matched: Rect) -> Proposal {
+  proved require @grid.agrees_in(@images, seed, matched) and matched.encloses(seed.target)
+
+  claim @grid.agrees_with(@images, result.stamp)
+
   var target = seed.target, corners = 0, new_corners = 0
   for y in matched.y..matched.bottom() {
+    invariant matched.encloses(target)
+
     for x in matched.x..matched.right() {
+      invariant matched.encloses(target)
+
       cell = @grid.extent.index(x, y)
       if @grid.tiles[cell] != empty { target = target.joined(Rect.of_cell(x, y)) }
       corners += Int(@is_corner[cell])
@@ -185,6 +215,8 @@ fn Search.appraise(self, seed: Stamp, matched: Rect) -> Proposal {
     }
   }
 
+  prove @grid.agrees_at(@images, seed, target.x, target.y)
+  prove @grid.agrees_at(@images, seed, target.right() - 1, target.bottom() - 1)
   Proposal { stamp: seed.with_target(target), corners, new_corners }
 }
 
