@@ -30,6 +30,7 @@ pub fn find_fills(grid: Grid, stamped: [Rect]) -> List<Fill> {
     can_spell_fills(result, grid.extent, grid.palette.parts.size)
   }
 
+  claim result.sum(fill => fill.rect.area()) <= max_coats * grid.tiles.size
   claim every cell, tile in grid.tiles {
     painted(grid.extent, result, cell) == tile
       or stamped.any(rect => grid.extent.is_inside(cell, rect))
@@ -38,6 +39,7 @@ pub fn find_fills(grid: Grid, stamped: [Rect]) -> List<Fill> {
   var canvas = Canvas { extent: grid.extent, spots: grid.tiles.map(wanted => Spot { wanted }) }
   for rect in stamped {
     invariant canvas.is_for(grid, stamped) and canvas.shows([])
+    invariant every spot in canvas.spots { spot.coats == 0 }
 
     grid.extent.fill(edit canvas.spots, rect, Spot { wanted: none })
   }
@@ -46,6 +48,8 @@ pub fn find_fills(grid: Grid, stamped: [Rect]) -> List<Fill> {
   for cell, tile in grid.tiles {
     invariant canvas.is_for(grid, stamped)
     invariant canvas.shows(fills)
+    invariant every spot in canvas.spots { spot.coats + Int(not spot.is_done()) <= max_coats }
+    invariant coats_on(canvas.spots) == fills.sum(fill => fill.rect.area())
     invariant every earlier in 0..cell { canvas.spots[earlier].is_done() }
     invariant cell_after(fills, fills.size, grid.extent) <= cell
     invariant if grid.is_sound() { can_spell_fills(fills, grid.extent, grid.palette.parts.size) }
@@ -77,6 +81,15 @@ spec fn Canvas.shows(self, fills: [Fill]) -> Bool {
   every cell, spot in @spots { spot.painted == painted(@extent, fills, cell) }
 }
 
+spec fn Canvas.can_take(self, rect: Rect, tile: Tile) -> Bool {
+  @extent.holds(rect)
+    and (every cell, spot in @spots {
+      if @extent.is_inside(cell, rect) { spot.gain(tile) is not none }
+    })
+}
+
+spec fn coats_on(spots: [Spot]) -> Int { spots.sum(spot => spot.coats) }
+
 fn Spot.is_done(self) -> Bool { @wanted is none or @wanted == @painted }
 
 // Returns how much good a coat of this tile would do, or none if the spot can't take it.
@@ -87,9 +100,9 @@ fn Spot.gain(self, tile: Tile) -> Int? {
 }
 
 fn Canvas.best_rect(self, first_cell: Rect, tile: Tile) -> Rect {
-  proved require @extent.holds(first_cell)
+  proved require @can_take(first_cell, tile)
 
-  claim @extent.holds(result) and result.x == first_cell.x and result.y == first_cell.y
+  claim @can_take(result, tile) and result.x == first_cell.x and result.y == first_cell.y
 
   start = Stroke { rect: first_cell, gain: 1 }
   across_first = @stretch(@stretch(start, :right, tile), :bottom, tile)
@@ -102,14 +115,16 @@ fn Canvas.best_rect(self, first_cell: Rect, tile: Tile) -> Rect {
 
 // Moves one edge of a stroke outward, to where its gain is greatest.
 fn Canvas.stretch(self, start: Stroke, edge: Edge, tile: Tile) -> Stroke {
-  proved require @extent.holds(start.rect), edge is :right | :bottom
+  proved require @can_take(start.rect, tile), edge is :right | :bottom
 
-  claim @extent.holds(result.rect)
+  claim @can_take(result.rect, tile)
     and result.rect.x == start.rect.x
     and result.rect.y == start.rect.y
 
   var best = start, stroke = start, misses = 0
   while misses < patience {
+    invariant @can_take(stroke.rect, tile) and @can_take(best.rect, tile)
+
     strip = @extent.strip_beside(stroke.rect, edge) else break
     gain = @gain(strip, tile) else break
     stroke = Stroke { rect: stroke.rect.joined(strip), gain: stroke.gain + gain }
@@ -125,6 +140,8 @@ fn Canvas.stretch(self, start: Stroke, edge: Edge, tile: Tile) -> Stroke {
 }
 
 fn Canvas.gain(self, rect: Rect, tile: Tile) -> Int? {
+  claim if result is not none and @extent.holds(rect) { @can_take(rect, tile) }
+
   var total = 0
   for y in rect.y..rect.bottom() {
     start = @extent.index(rect.x, y)
@@ -137,6 +154,7 @@ fn Canvas.gain(self, rect: Rect, tile: Tile) -> Int? {
 fn Canvas.paint(edit self, fill: Fill) {
   proved require @extent.holds(fill.rect)
 
+  claim coats_on(@spots) == coats_on(old @spots) + fill.rect.area()
   claim every cell, spot in @spots {
     was = (old @spots)[cell]
     if @extent.is_inside(cell, fill.rect) {
@@ -147,10 +165,18 @@ fn Canvas.paint(edit self, fill: Fill) {
   }
 
   for y in fill.rect.y..fill.rect.bottom() {
+    invariant coats_on(@spots) == coats_on(old @spots) + (y - fill.rect.y) * fill.rect.width
+
     start = @extent.index(fill.rect.x, y)
-    for edit spot in @spots[start..start + fill.rect.width] {
-      spot.painted = fill.tile
-      spot.coats += 1
-    }
+    paint_row(edit @spots[start..start + fill.rect.width], fill.tile)
+  }
+}
+
+fn paint_row(edit spots: [Spot], tile: Tile) {
+  claim coats_on(spots) == coats_on(old spots) + spots.size
+
+  for edit spot in spots {
+    spot.painted = tile
+    spot.coats += 1
   }
 }

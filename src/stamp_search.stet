@@ -41,11 +41,15 @@ type Search {
 pub fn propose_stamps(grid: Grid) -> List<Stamp> {
   claim every stamp in result { grid.agrees_with(images_of(grid.palette), stamp) }
   claim result.size <= grid.tiles.size
+  claim result.sum(stamp => stamp.target.area()) <= max_coverage * grid.extent.area()
 
   var search = Search.new(grid), proposals = List<Proposal>()
   var sightings = Sightings(search.is_corner.count(is_corner => is_corner) * Style.all.size)
   for cell, tile in grid.tiles {
     invariant proposals.size <= cell
+    invariant search.coverage_left >= 0
+    invariant search.coverage_left + proposals.sum(proposal => proposal.stamp.target.area())
+      == max_coverage * grid.extent.area()
     invariant every proposal in proposals { grid.agrees_with(search.images, proposal.stamp) }
 
     if tile == empty { continue }
