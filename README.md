@@ -98,16 +98,12 @@ FORMAT.md describes the code itself.
 
 **Proved of the encoder,** for calls that return:
 - It refuses a building exactly when the number of cells is wrong or a wire lacks a part at one end.
+- Decoding its code gives back every part, direction and wire, with the wires in the same order.
 - The step that chooses repeats and mirrors of cells keeps one only if the code that it would write
   without that one is longer, and so is the code with none. It needn't be the shortest possible.
 
-**Checked on every call:** the encoder decodes each code, and returns it only if every part,
-direction and wire comes back the same, with the wires in the same order. Otherwise it aborts, which
-would be a bug here. `blueprint_TRY` lets a game survive an abort.
-
 **Only tested:**
-- That the encoder finishes, doesn't abort, finds the repeats and mirrors that you'd expect, and
-  keeps to the bound of 11.
+- That the encoder finishes, doesn't abort, and finds the repeats and mirrors that you'd expect.
 - That the final code has just the repeats and mirrors that were chosen, and that a repeat of wires
   is used only when it's shorter.
 - That a code with a changed, missing or swapped character, or one that's cut short, is refused. The

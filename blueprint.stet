@@ -3,6 +3,7 @@
 import ./src/building { Building, PartCount, is_parts_list, parts_list }
 import ./src/encoder
 import ./src/format
+import ./src/numerals { is_alphanumeric }
 import ./src/plan { Plan }
 import ./src/refusal { Refusal }
 
@@ -22,6 +23,11 @@ spec fn Limits.allow(self, pasted: [u8], plan: Plan) -> Bool {
   cells <= @max_cells and pasted.size + cells + filled + stamped + wires <= @max_work
 }
 
+spec fn Limits.have_room_for(self, building: Building, code: [u8]) -> Bool {
+  cells = building.cells.size
+  cells <= @max_cells and 11 * cells + building.wires.size + code.size <= @max_work
+}
+
 pub data Decoded {
   building: Building,
   // How many parts there are of each kind, from the lowest kind to the highest.
@@ -35,26 +41,22 @@ pub type Flaw =
   // The wire at this position in the list doesn't have a part at both ends.
   | loose_wire(Int)
 
-const no_limits = Limits { max_cells: Int.max_value(), max_work: Int.max_value() }
-
 // Returns a building's code, which has only ASCII letters and digits.
 export fn encode(building: Building) -> Text fails Flaw {
   claim succeeds == building.is_sound()
-  claim if succeeds { restores(result, building) }
+  claim if succeeds { is_alphanumeric(result) }
+
+  // My friend gets exactly what I built, unless their limits are too low for it.
+  claim if succeeds {
+    every limits: Limits {
+      if limits.have_room_for(building, result) { decode(result, limits).building == building }
+    }
+  }
 
   if building.cells.size != Int(building.width) * building.height { fail :wrong_cell_count }
   if building.find_loose_wire() is some(position) { fail :loose_wire(position) }
 
-  code = encoder.code_for(building).into_text() else panic("a code is ASCII")
-
-  // The searches aren't proved, so each code is tried before a friend can get it.
-  if not restores(code, building) { panic("the code doesn't restore its building") }
-  code
-}
-
-fn restores(code: Str, building: Building) -> Bool {
-  decoded = decode(code, no_limits) catch _ { return false }
-  decoded.building == building
+  format.write(encoder.plan_for(building)).into_text() else panic("a code is ASCII")
 }
 
 // Expands a pasted code, which may be any bytes at all.

@@ -2,6 +2,8 @@ import ./stamp { Style }
 import /tests/sketch { sketch }
 import /tests/towns { town }
 
+fn code_for(building: Building) -> List<u8> { format.write(plan_for(building)) }
+
 fn styles_used(building: Building) -> List<Style> {
   format.read(code_for(building)).stamps.map(stamp => stamp.style)
 }
