@@ -3,9 +3,13 @@
 import ./src/building { Building, PartCount, is_parts_list, parts_list }
 import ./src/encoder
 import ./src/format
+import ./src/grid { Grid }
 import ./src/numerals { is_alphanumeric }
 import ./src/plan { Plan }
 import ./src/refusal { Refusal }
+import ./src/savings { needs_its_runs, needs_its_stamps }
+import ./src/spelling { code_size }
+import ./src/wiring { unroll }
 
 pub data Limits {
   // The most cells that the grid may have, counting empty ones.
@@ -51,6 +55,14 @@ export fn encode(building: Building) -> Text fails Flaw {
     every limits: Limits {
       if limits.have_room_for(building, result) { decode(result, limits).building == building }
     }
+  }
+
+  // A repeat or a mirror is in my code only if the code would be longer without it.
+  claim if succeeds {
+    plan = format.read(result)
+    result.size == code_size(plan)
+      and needs_its_stamps(plan, Grid.of(building))
+      and needs_its_runs(plan.wiring, unroll(plan.wiring))
   }
 
   if building.cells.size != Int(building.width) * building.height { fail :wrong_cell_count }

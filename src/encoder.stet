@@ -9,11 +9,12 @@ import ./format
 import ./geometry { Rect }
 import ./grid { Grid }
 import ./plan { Plan }
-import ./spelling { can_spell }
+import ./savings { needs_its_runs, needs_its_stamps, size_with }
+import ./spelling { can_spell, code_size }
 import ./stamp { Stamp }
 import ./stamp_search { propose_stamps }
 import ./wire_search { find_links }
-import ./wiring { Link }
+import ./wiring { Link, unroll }
 
 // Only as many stamps are judged as one round of trials can afford. A trial's effort is counted in
 // cells, and a character of its code takes about as long as 32 of those.
@@ -30,6 +31,8 @@ pub fn plan_for(building: Building) -> Plan {
   claim can_spell(result) and result.is_in_bounds()
   claim result.expand() == building
   claim result.work() <= 11 * building.cells.size + building.wires.size
+  claim needs_its_stamps(result, Grid.of(building))
+  claim needs_its_runs(result.wiring, unroll(result.wiring))
 
   draft = Draft.of(building)
   proposed = propose_stamps(draft.grid)
@@ -52,6 +55,8 @@ fn Draft.of(building: Building) -> Draft {
 
 // Returns the plan that has these stamps, and fills for all the other cells.
 fn Draft.plan(self, stamps: [Stamp]) -> Plan {
+  claim code_size(result) == size_with(stamps, @grid, @wiring)
+
   Plan {
     extent: @grid.extent,
     palette: @grid.palette,
@@ -61,7 +66,11 @@ fn Draft.plan(self, stamps: [Stamp]) -> Plan {
   }
 }
 
-fn Draft.code(self, stamps: [Stamp]) -> List<u8> { format.write(@plan(stamps)) }
+fn Draft.measure(self, stamps: [Stamp]) -> Size {
+  claim result == size_with(stamps, @grid, @wiring)
+
+  format.write(@plan(stamps)).size
+}
 
 fn in_reading_order(stamps: [Stamp]) -> List<Stamp> {
   claim is_choice_of(result, stamps) and result.size == stamps.size
@@ -87,7 +96,7 @@ fn Draft.affordable(self, stamps: [Stamp]) -> [Stamp] {
 
   var count = min(stamps.size, max(min_trials, effort_per_round / (@grid.tiles.size + 1)))
   while count > min_trials {
-    effort = @grid.tiles.size + effort_per_character * @code(in_reading_order(stamps[..count])).size
+    effort = @grid.tiles.size + effort_per_character * @measure(in_reading_order(stamps[..count]))
     if count <= effort_per_round / effort { break }
     count = max(min_trials, count * 3 / 4)
   }
@@ -97,24 +106,27 @@ fn Draft.affordable(self, stamps: [Stamp]) -> [Stamp] {
 
 // Drops stamps, starting from the last, until each one that's left shortens the code.
 fn Draft.worthwhile(self, stamps: [Stamp]) -> List<Stamp> {
-  claim every at in 0..result.size { @code(without(result, at)).size > @code(result).size }
-  claim result.is_empty() or @code([]).size > @code(result).size
   claim is_choice_of(result, stamps)
+  claim every at in 0..result.size {
+    size_with(result.without(at), @grid, @wiring) > size_with(result, @grid, @wiring)
+  }
 
-  var kept = in_reading_order(stamps), size = @code(kept).size, is_settled = false
+  claim result.is_empty() or size_with([], @grid, @wiring) > size_with(result, @grid, @wiring)
+
+  var kept = in_reading_order(stamps), size = @measure(kept), is_settled = false
   while not is_settled {
-    invariant size == @code(kept).size and is_choice_of(kept, stamps)
+    invariant size == size_with(kept, @grid, @wiring) and is_choice_of(kept, stamps)
     invariant if is_settled {
-      every at in 0..kept.size { @code(without(kept, at)).size > size }
+      every at in 0..kept.size { size_with(kept.without(at), @grid, @wiring) > size }
     }
 
     // Dropping one stamp can make another needless, so the last round has to drop none.
     is_settled = true
     for turn, stamp in reverse stamps {
-      invariant size == @code(kept).size and is_choice_of(kept, stamps)
+      invariant size == size_with(kept, @grid, @wiring) and is_choice_of(kept, stamps)
       invariant if is_settled {
         every tried, other in kept {
-          stamps[..turn].has(other) or @code(without(kept, tried)).size > size
+          stamps[..turn].has(other) or size_with(kept.without(tried), @grid, @wiring) > size
         }
       }
 
@@ -127,20 +139,22 @@ fn Draft.worthwhile(self, stamps: [Stamp]) -> List<Stamp> {
   }
 
   // Stamps can each be needed by the others, and still do no good as a whole.
-  if kept.is_empty() or size < @code([]).size { kept } else { [] }
+  if kept.is_empty() or size < @measure([]) { kept } else { [] }
 }
 
 // If the code is no longer than `size` without this stamp, returns its position and that length.
 fn Draft.try_without(self, kept: [Stamp], stamp: Stamp, size: Size) -> (Size, Size)? {
   claim if result is some((at, fewer_size)) {
-    at < kept.size and fewer_size == @code(without(kept, at)).size
+    at < kept.size and fewer_size == size_with(kept.without(at), @grid, @wiring)
   } else {
-    every at, other in kept { other != stamp or @code(without(kept, at)).size > size }
+    every at, other in kept {
+      other != stamp or size_with(kept.without(at), @grid, @wiring) > size
+    }
   }
 
   for at, other in kept {
     if other != stamp { continue }
-    fewer_size = @code(without(kept, at)).size
+    fewer_size = @measure(without(kept, at))
     if fewer_size <= size { return (at, fewer_size) }
   }
 

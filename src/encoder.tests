@@ -38,9 +38,9 @@ test "a code would be longer without any one of its stamps, or without them all"
   code = code_for(building)
   stamps = format.read(code).stamps
   draft = Draft.of(building)
-  expect stamps.is_empty() or draft.code([]).size > code.size
+  expect stamps.is_empty() or draft.measure([]) > code.size
   for stamp in stamps {
-    expect draft.code(stamps.filter(other => other != stamp)).size > code.size
+    expect draft.measure(stamps.filter(other => other != stamp)) > code.size
   }
 }
 

@@ -14,7 +14,7 @@ import ./palette { Palette, PartKey, key_of, part_of }
 import ./plan { Fill, Plan }
 import ./refusal { Refusal }
 import ./spelling {
-  body_text, can_spell, can_spell_fills, can_spell_stamps, cell_after, counted_up_to,
+  body_text, can_spell, can_spell_fills, can_spell_stamps, cell_after, code_size, counted_up_to,
   entry_comes_next, fill_text, fill_texts, fills_text, first_cell, key_after, key_texts,
   last_target, link_text, palette_text, stamp_text, stamp_texts, stamps_text, wiring_text,
 }
@@ -22,7 +22,7 @@ import ./stamp { Stamp, Style }
 import ./wiring { Hop, Link, Run, Step }
 
 pub fn write(plan: Plan) -> List<u8> {
-  claim result.size == body_text(plan).size + 9
+  claim result.size == code_size(plan)
   claim is_alphanumeric(result)
   claim if can_spell(plan) { read(result) == plan }
 
@@ -334,6 +334,8 @@ fn write_link(edit out: List<u8>, link: Link) {
 
 // Returns how many characters a link takes.
 pub fn link_size(link: Link) -> Size {
+  claim result == link_text(link).size
+
   var out = List<u8>()
   write_link(edit out, link)
   out.size

@@ -33,6 +33,22 @@ pub spec fn numeral(number: Int) -> List<u8> {
   digits_of(number / letter_count) + [letter(max(number, 0) % letter_count)]
 }
 
+pub proof fn numeral_grows(low: Int, high: Int) {
+  require low <= high
+
+  claim numeral(low).size <= numeral(high).size
+
+  digits_grow(low / letter_count, high / letter_count)
+}
+
+proof fn digits_grow(low: Int, high: Int) {
+  require low <= high
+
+  claim digits_of(low).size <= digits_of(high).size
+
+  if low > 0 { digits_grow(low / 10, high / 10) }
+}
+
 spec fn digits_of(number: Int) -> List<u8> {
   claim every byte in result { '0' <= byte <= '9' }
   claim number < 0 or value_of(result) == number

@@ -8,6 +8,13 @@ import ./plan { Fill, Plan }
 import ./stamp { Stamp }
 import ./wiring { Link }
 
+// "BP1" comes before the body, and a checksum of six letters comes after it.
+pub spec fn code_size(plan: Plan) -> Int {
+  opaque
+
+  3 + body_text(plan).size + 6
+}
+
 pub spec fn body_text(plan: Plan) -> List<u8> {
   numeral(plan.extent.width)
     + numeral(plan.extent.height)

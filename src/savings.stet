@@ -1,0 +1,44 @@
+// What it means for a repeat or a mirror to shorten a code. It's only for claims.
+//
+// Lengths come from spelling.stet, and not from the writer. All that this shares with the encoder's
+// choice is `find_fills`, which is proved to paint whatever the other stamps leave.
+
+import ./fill_search { find_fills }
+import ./grid { Grid }
+import ./plan { Plan }
+import ./spelling { code_size, wiring_text }
+import ./stamp { Stamp }
+import ./wiring { Hop, Link, wires_in }
+
+// Whether the code would be longer without any one of its stamps, or without them all.
+pub spec fn needs_its_stamps(plan: Plan, grid: Grid) -> Bool {
+  (every at in 0..plan.stamps.size {
+    size_with(plan.stamps.without(at), grid, plan.wiring) > code_size(plan)
+  }) and (plan.stamps.is_empty() or size_with([], grid, plan.wiring) > code_size(plan))
+}
+
+// The length of the code that has these stamps, and fills for all the other cells.
+pub spec fn size_with(stamps: [Stamp], grid: Grid, wiring: [Link]) -> Int {
+  opaque
+
+  require stamps.size <= Size.max_items(), wiring.size <= Size.max_items()
+
+  fills = find_fills(grid, stamps.map(stamp => stamp.target))
+  code_size(Plan { extent: grid.extent, palette: grid.palette, fills, stamps, wiring })
+}
+
+// Whether the list of wires would be longer with any one of its repeats spelled out.
+pub spec fn needs_its_runs(links: [Link], hops: [Hop]) -> Bool {
+  every at, link in links {
+    if link is :repeat(run) {
+      start = wires_in(links[..at])
+      0 <= start
+        and start + run.count <= hops.size
+        and wiring_text(
+          links[..at] + singles(hops[start..start + run.count]) + links[at + 1..]
+        ).size > wiring_text(links).size
+    }
+  }
+}
+
+pub spec fn singles(hops: [Hop]) -> List<Link> { hops.map(hop => Link.single(hop)) }
