@@ -1,5 +1,6 @@
 // Turns a building into a short code for chat, and safely expands the codes that friends paste.
 
+import cost
 import ./src/building { Building, PartCount, is_parts_list, parts_list }
 import ./src/encoder
 import ./src/format
@@ -83,6 +84,10 @@ export fn decode(pasted: [u8], limits: Limits) -> Decoded fails Refusal {
     (fails :too_many_cells | :too_much_work) == not limits.allow(pasted, plan)
   }
 
+  // A code that's over a limit costs no more than reading it, however much it describes.
+  claim if fails :too_many_cells | :too_much_work { cost.steps() <= 5 * pasted.size + 36 }
+  claim if fails :too_many_cells | :too_much_work { cost.memory() <= 100 * pasted.size + 16_384 }
+
   // However work is counted, the game never gets more than it allowed, or a wire that it can't
   // follow.
   claim if succeeds { result.building.cells.size <= limits.max_cells }
@@ -103,6 +108,9 @@ export fn explain(refusal: Refusal) -> Str { refusal.message }
 
 // Reads a code's instructions, and refuses them if following them would break a limit.
 fn admit(pasted: [u8], limits: Limits) -> Plan fails Refusal {
+  claim cost.steps() <= 5 * pasted.size + 36
+  claim cost.memory() <= 100 * pasted.size + 16_384
+
   if pasted.size > limits.max_work { fail :too_much_work }
   plan = format.read(pasted)
   if plan.extent.area() > limits.max_cells { fail :too_many_cells }
