@@ -88,6 +88,9 @@ export fn decode(pasted: [u8], limits: Limits) -> Decoded fails Refusal {
   claim if fails :too_many_cells | :too_much_work { cost.steps() <= 5 * pasted.size + 36 }
   claim if fails :too_many_cells | :too_much_work { cost.memory() <= 100 * pasted.size + 16_384 }
 
+  // No code takes longer than its work allows. Most of this factor is for sorting the parts list.
+  claim cost.steps() <= 1210 * max(limits.max_work, 0) + 1040
+
   // However work is counted, the game never gets more than it allowed, or a wire that it can't
   // follow.
   claim if succeeds { result.building.cells.size <= limits.max_cells }
@@ -98,7 +101,7 @@ export fn decode(pasted: [u8], limits: Limits) -> Decoded fails Refusal {
   claim if succeeds { result.building.is_sound() }
   claim if succeeds { is_parts_list(result.parts, result.building.cells) }
 
-  building = admit(pasted, limits).expand()
+  building = build(pasted, limits)
   parts = parts_list(building.cells)
   Decoded { building, parts }
 }
@@ -106,10 +109,19 @@ export fn decode(pasted: [u8], limits: Limits) -> Decoded fails Refusal {
 // Returns words to show the player. They needn't be freed.
 export fn explain(refusal: Refusal) -> Str { refusal.message }
 
+// This is all of decoding but the parts list, whose sort the prover can't count the memory of.
+fn build(pasted: [u8], limits: Limits) -> Building fails Refusal {
+  claim cost.memory() <= 100 * max(limits.max_work, 0) + 32_768
+
+  admit(pasted, limits).expand()
+}
+
 // Reads a code's instructions, and refuses them if following them would break a limit.
 fn admit(pasted: [u8], limits: Limits) -> Plan fails Refusal {
-  claim cost.steps() <= 5 * pasted.size + 36
-  claim cost.memory() <= 100 * pasted.size + 16_384
+  spec read_size = if pasted.size <= limits.max_work { pasted.size } else { 0 }
+
+  claim cost.steps() <= 5 * read_size + 36
+  claim cost.memory() <= 100 * read_size + 16_384
 
   if pasted.size > limits.max_work { fail :too_much_work }
   plan = format.read(pasted)

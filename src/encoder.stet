@@ -39,6 +39,10 @@ pub fn plan_for(building: Building) -> Plan {
   judged = draft.affordable(proposed)
   plan = draft.plan(draft.worthwhile(judged))
 
+  // These are the two halves of `expand`.
+  prove plan.cells() == building.cells by { prove plan.draws(draft.grid) }
+  prove wiring.from_hops(unroll(plan.wiring), plan.extent) == building.wires
+
   prove judged == proposed[..judged.size]
   prove judged.sum(stamp => stamp.target.area()) <= proposed.sum(stamp => stamp.target.area())
   prove plan.stamps.sum(stamp => stamp.target.area()) <= 4 * building.cells.size

@@ -1,6 +1,7 @@
 // The instructions that a code holds, and the building that they make.
 
-import ./building { Building }
+import cost
+import ./building { Building, Part }
 import ./geometry { Extent, Rect }
 import ./grid { Grid }
 import ./palette { Palette, Tile, empty }
@@ -23,6 +24,7 @@ pub data Plan {
 // Whether every instruction stays inside the grid and the palette.
 pub spec fn Plan.is_in_bounds(self) -> Bool {
   @fills.all(fill => @extent.holds(fill.rect) and fill.tile <= @palette.parts.size)
+    and @palette.parts.size <= @extent.area()
     and @stamps.size <= @extent.area()
     and @stamps.all(stamp => stamp.fits(@extent))
 }
@@ -38,23 +40,51 @@ pub fn Plan.work(self) -> i128 {
 pub fn Plan.expand(self) -> Building fails Refusal {
   proved require @is_in_bounds()
 
+  claim cost.steps() <= 210 * @work() + @wiring.size + 4
+  claim cost.memory() <= 100 * @work() + 16_384
   claim never panics
   claim succeeds or fails :malformed
   claim if succeeds { result.cells.size == @extent.area() }
 
   wires = wiring.from_hops(unroll(@wiring), @extent)
-  var tiles = paint(@extent, @fills)
-  apply_stamps(edit tiles, @extent, @stamps, images_of(@palette))
   building = Building {
     width: u16(@extent.width),
     height: u16(@extent.height),
-    cells: tiles.map(tile => @palette.cell(tile)),
+    cells: @cells(),
     wires,
   }
 
   // The game will look up the part at each end of a wire, so there has to be one.
   if building.find_loose_wire() is not none { fail :malformed }
   building
+}
+
+// Whether the stamps agree with the grid, and the fills get all its other cells right.
+pub spec fn Plan.draws(self, grid: Grid) -> Bool {
+  grid.extent == @extent
+    and grid.tiles.size == @extent.area()
+    and (every stamp in @stamps { grid.agrees_with(images_of(@palette), stamp) })
+    and (every cell, tile in grid.tiles {
+      painted(@extent, @fills, cell) == tile
+        or @stamps.any(stamp => @extent.is_inside(cell, stamp.target))
+    })
+}
+
+pub fn Plan.cells(self) -> List<Part?> {
+  proved require @is_in_bounds()
+
+  claim result.size == @extent.area()
+  claim every grid: Grid {
+    if @draws(grid) {
+      every at, tile in grid.tiles {
+        tile <= @palette.parts.size and result[at] == @palette.cell(tile)
+      }
+    }
+  }
+
+  var tiles = paint(@extent, @fills)
+  apply_stamps(edit tiles, @extent, @stamps, images_of(@palette))
+  tiles.map(tile => @palette.cell(tile))
 }
 
 // The tile of the last fill that covers the cell.
@@ -70,6 +100,8 @@ pub spec fn painted(extent: Extent, fills: [Fill], cell: Int) -> Tile {
 fn paint(extent: Extent, fills: [Fill]) -> List<Tile> {
   proved require fills.all(fill => extent.holds(fill.rect))
 
+  claim cost.steps() <= extent.area() + 3 * fills.sum(fill => fill.rect.area())
+  claim cost.memory() <= 8 * extent.area() + 128
   claim never panics
   claim result.size == extent.area()
   claim every tile in result { tile == empty or fills.any(fill => fill.tile == tile) }
@@ -102,6 +134,8 @@ fn apply_stamps(edit tiles: [Tile], extent: Extent, stamps: [Stamp], images: [Im
   proved require tiles.all(tile => tile < images.size)
   proved require every image in images { image.tiles.all(tile => tile < images.size) }
 
+  claim cost.steps() <= 2 * extent.area() + 3 * stamps.sum(stamp => stamp.target.area())
+  claim cost.memory() <= 16 * extent.area() + 64
   claim never panics
   claim tiles.all(tile => tile < images.size)
   claim every grid: Grid {
@@ -129,6 +163,8 @@ fn apply_stamps(edit tiles: [Tile], extent: Extent, stamps: [Stamp], images: [Im
 fn find_owners(extent: Extent, stamps: [Stamp]) -> List<u32?> {
   proved require stamps.size <= extent.area(), stamps.all(stamp => stamp.fits(extent))
 
+  claim cost.steps() <= extent.area() + 3 * stamps.sum(stamp => stamp.target.area())
+  claim cost.memory() <= 16 * extent.area() + 64
   claim never panics
   claim result.size == extent.area()
   claim every cell, owner in result {
