@@ -10,7 +10,7 @@ import ./src/plan { Plan }
 import ./src/refusal { Refusal }
 import ./src/savings { needs_its_runs, needs_its_stamps }
 import ./src/spelling { code_size }
-import ./src/wiring { unroll }
+import ./src/wiring { max_wires, unroll }
 
 pub data Limits {
   // The most cells that the grid may have, counting empty ones.
@@ -48,6 +48,11 @@ pub type Flaw =
 
 // Returns a building's code, which has only ASCII letters and digits.
 export fn encode(building: Building) -> Text fails Flaw {
+  require building.wires.size <= max_wires
+
+  // The only recursion writes a number's digits, and there are at most 11 of those.
+  claim never panics except ["deep recursion"]
+  claim terminates
   claim succeeds == building.is_sound()
   claim if succeeds { is_alphanumeric(result) }
 

@@ -14,7 +14,7 @@ import ./spelling { can_spell, code_size }
 import ./stamp { Stamp }
 import ./stamp_search { propose_stamps }
 import ./wire_search { find_links }
-import ./wiring { Link, unroll }
+import ./wiring { Link, max_wires, unroll }
 
 // Only as many stamps are judged as one round of trials can afford. A trial's effort is counted in
 // cells, and a character of its code takes about as long as 32 of those.
@@ -26,8 +26,10 @@ const min_trials = 8
 type Draft { grid: Grid, wiring: List<Link> }
 
 pub fn plan_for(building: Building) -> Plan {
-  proved require building.is_sound()
+  proved require building.is_sound(), building.wires.size <= max_wires
 
+  claim never panics except ["deep recursion"]
+  claim terminates
   claim can_spell(result) and result.is_in_bounds()
   claim result.expand() == building
   claim result.work() <= 11 * building.cells.size + building.wires.size
@@ -51,7 +53,19 @@ pub fn plan_for(building: Building) -> Plan {
   plan
 }
 
+// Whether any choice of these stamps can be spelled.
+spec fn Draft.can_use(self, stamps: [Stamp]) -> Bool {
+  @grid.is_sound()
+    and @wiring.size <= max_wires
+    and stamps.size <= @grid.tiles.size
+    and stamps.all(stamp => stamp.fits(@grid.extent))
+}
+
 fn Draft.of(building: Building) -> Draft {
+  proved require building.is_sound(), building.wires.size <= max_wires
+
+  claim never panics except ["deep recursion"]
+
   grid = Grid.of(building)
   hops = wiring.to_hops(building.wires, grid.extent)
   Draft { grid, wiring: find_links(hops) }
@@ -59,6 +73,10 @@ fn Draft.of(building: Building) -> Draft {
 
 // Returns the plan that has these stamps, and fills for all the other cells.
 fn Draft.plan(self, stamps: [Stamp]) -> Plan {
+  proved require @can_use(stamps), is_in_order(stamps)
+
+  claim can_spell(result)
+  claim never panics
   claim code_size(result) == size_with(stamps, @grid, @wiring)
 
   Plan {
@@ -71,6 +89,9 @@ fn Draft.plan(self, stamps: [Stamp]) -> Plan {
 }
 
 fn Draft.measure(self, stamps: [Stamp]) -> Size {
+  proved require @can_use(stamps), is_in_order(stamps)
+
+  claim never panics except ["deep recursion"]
   claim result == size_with(stamps, @grid, @wiring)
 
   format.write(@plan(stamps)).size
@@ -87,15 +108,23 @@ spec fn is_choice_of(chosen: [Stamp], stamps: [Stamp]) -> Bool {
   chosen.size <= stamps.size
     and chosen.sum(stamp => stamp.target.area()) <= stamps.sum(stamp => stamp.target.area())
     and (every stamp in chosen { stamps.has(stamp) })
-    and (every later in 0..chosen.size {
-      every earlier in 0..later { starts_by(chosen[earlier].target, chosen[later].target) }
-    })
+    and is_in_order(chosen)
+}
+
+spec fn is_in_order(stamps: [Stamp]) -> Bool {
+  every later in 0..stamps.size {
+    every earlier in 0..later { starts_by(stamps[earlier].target, stamps[later].target) }
+  }
 }
 
 spec fn starts_by(rect: Rect, other: Rect) -> Bool { (rect.y, rect.x) <= (other.y, other.x) }
 
 // Returns as many of the first stamps as there's time to judge.
 fn Draft.affordable(self, stamps: [Stamp]) -> [Stamp] {
+  proved require @can_use(stamps)
+
+  claim never panics except ["deep recursion"]
+  claim terminates
   claim result.is_prefix_of(stamps)
 
   var count = min(stamps.size, max(min_trials, effort_per_round / (@grid.tiles.size + 1)))
@@ -110,6 +139,10 @@ fn Draft.affordable(self, stamps: [Stamp]) -> [Stamp] {
 
 // Drops stamps, starting from the last, until each one that's left shortens the code.
 fn Draft.worthwhile(self, stamps: [Stamp]) -> List<Stamp> {
+  proved require @can_use(stamps)
+
+  claim never panics except ["deep recursion"]
+  claim terminates
   claim is_choice_of(result, stamps)
   claim every at in 0..result.size {
     size_with(result.without(at), @grid, @wiring) > size_with(result, @grid, @wiring)
@@ -124,9 +157,14 @@ fn Draft.worthwhile(self, stamps: [Stamp]) -> List<Stamp> {
       every at in 0..kept.size { size_with(kept.without(at), @grid, @wiring) > size }
     }
 
+    decreases kept.size + Int(not is_settled)
+
+    spec kept_before = kept.size
+
     // Dropping one stamp can make another needless, so the last round has to drop none.
     is_settled = true
     for turn, stamp in reverse stamps {
+      invariant kept.size + Int(not is_settled) <= kept_before
       invariant size == size_with(kept, @grid, @wiring) and is_choice_of(kept, stamps)
       invariant if is_settled {
         every tried, other in kept {
@@ -148,6 +186,9 @@ fn Draft.worthwhile(self, stamps: [Stamp]) -> List<Stamp> {
 
 // If the code is no longer than `size` without this stamp, returns its position and that length.
 fn Draft.try_without(self, kept: [Stamp], stamp: Stamp, size: Size) -> (Size, Size)? {
+  proved require @can_use(kept), is_in_order(kept)
+
+  claim never panics except ["deep recursion"]
   claim if result is some((at, fewer_size)) {
     at < kept.size and fewer_size == size_with(kept.without(at), @grid, @wiring)
   } else {

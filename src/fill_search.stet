@@ -26,6 +26,10 @@ type Stroke { rect: Rect, gain: Int }
 
 // Paints every cell that isn't in one of the stamped rectangles.
 pub fn find_fills(grid: Grid, stamped: [Rect]) -> List<Fill> {
+  proved require grid.tiles.size == grid.extent.area(), stamped.all(rect => grid.extent.holds(rect))
+
+  claim never panics
+  claim terminates
   claim if grid.is_sound() {
     can_spell_fills(result, grid.extent, grid.palette.parts.size)
   }
@@ -100,8 +104,10 @@ fn Spot.gain(self, tile: Tile) -> Int? {
 }
 
 fn Canvas.best_rect(self, first_cell: Rect, tile: Tile) -> Rect {
+  proved require @spots.size == @extent.area()
   proved require @can_take(first_cell, tile)
 
+  claim never panics
   claim @can_take(result, tile) and result.x == first_cell.x and result.y == first_cell.y
 
   start = Stroke { rect: first_cell, gain: 1 }
@@ -115,8 +121,12 @@ fn Canvas.best_rect(self, first_cell: Rect, tile: Tile) -> Rect {
 
 // Moves one edge of a stroke outward, to where its gain is greatest.
 fn Canvas.stretch(self, start: Stroke, edge: Edge, tile: Tile) -> Stroke {
+  proved require @spots.size == @extent.area(), start.gain.abs() <= 2 * start.rect.area()
   proved require @can_take(start.rect, tile), edge is :right | :bottom
 
+  claim result.gain.abs() <= 2 * result.rect.area()
+  claim never panics
+  claim terminates
   claim @can_take(result.rect, tile)
     and result.rect.x == start.rect.x
     and result.rect.y == start.rect.y
@@ -124,6 +134,9 @@ fn Canvas.stretch(self, start: Stroke, edge: Edge, tile: Tile) -> Stroke {
   var best = start, stroke = start, misses = 0
   while misses < patience {
     invariant @can_take(stroke.rect, tile) and @can_take(best.rect, tile)
+    invariant stroke.gain.abs() <= 2 * stroke.rect.area()
+      and best.gain.abs() <= 2 * best.rect.area()
+    decreases @extent.width + @extent.height - stroke.rect.width - stroke.rect.height
 
     strip = @extent.strip_beside(stroke.rect, edge) else break
     gain = @gain(strip, tile) else break
@@ -140,10 +153,16 @@ fn Canvas.stretch(self, start: Stroke, edge: Edge, tile: Tile) -> Stroke {
 }
 
 fn Canvas.gain(self, rect: Rect, tile: Tile) -> Int? {
+  proved require @spots.size == @extent.area(), @extent.holds(rect)
+
+  claim if result is some(gain) { gain.abs() <= 2 * rect.area() }
+  claim never panics
   claim if result is not none and @extent.holds(rect) { @can_take(rect, tile) }
 
   var total = 0
   for y in rect.y..rect.bottom() {
+    invariant total.abs() <= 2 * (y - rect.y) * rect.width
+
     start = @extent.index(rect.x, y)
     for spot in @spots[start..start + rect.width] { total += try spot.gain(tile) }
   }
@@ -152,8 +171,10 @@ fn Canvas.gain(self, rect: Rect, tile: Tile) -> Int? {
 }
 
 fn Canvas.paint(edit self, fill: Fill) {
+  proved require @spots.size == @extent.area(), @spots.all(spot => spot.coats <= max_coats)
   proved require @extent.holds(fill.rect)
 
+  claim never panics
   claim coats_on(@spots) == coats_on(old @spots) + fill.rect.area()
   claim every cell, spot in @spots {
     was = (old @spots)[cell]

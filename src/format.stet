@@ -23,9 +23,13 @@ import ./stamp { Stamp, Style }
 import ./wiring { Hop, Link, Run, Step }
 
 pub fn write(plan: Plan) -> List<u8> {
+  proved require can_spell(plan), plan.wiring.size <= max_number
+
+  claim never panics except ["deep recursion"]
+  claim terminates
   claim result.size == code_size(plan)
   claim is_alphanumeric(result)
-  claim if can_spell(plan) { read(result) == plan }
+  claim read(result) == plan
 
   var body = List<u8>()
   numerals.write(edit body, plan.extent.width)
@@ -344,6 +348,7 @@ fn write_wiring(edit out: List<u8>, links: [Link]) {
 
 fn write_link(edit out: List<u8>, link: Link) {
   claim out == old out + link_text(link)
+  claim out.size <= old out.size + 36
 
   match link {
     :single(hop) => {
@@ -361,6 +366,7 @@ fn write_link(edit out: List<u8>, link: Link) {
 // Returns how many characters a link takes.
 pub fn link_size(link: Link) -> Size {
   claim result == link_text(link).size
+  claim result <= 36
 
   var out = List<u8>()
   write_link(edit out, link)

@@ -15,6 +15,9 @@ pub spec fn Grid.is_sound(self) -> Bool {
 }
 
 pub fn Grid.of(building: Building) -> Grid {
+  proved require building.cells.size == building.width * building.height
+
+  claim never panics
   claim result.extent.width == building.width, result.extent.height == building.height
   claim if building.cells.size == result.extent.area() { result.is_sound() }
   claim result.tiles.size == building.cells.size
@@ -23,11 +26,24 @@ pub fn Grid.of(building: Building) -> Grid {
   }
 
   var used = Set<PartKey>()
-  for cell in building.cells {
+  for at, cell in building.cells {
+    invariant every seen in building.cells[..at] {
+      if seen is some(part) { used.has(key_of(part)) }
+    }
+
     if cell is some(part) { used.add(key_of(part)) }
   }
 
   palette = Palette { parts: used.keys().sorted().map(key => part_of(key)) }
+  prove palette.is_sorted()
+  prove every cell in building.cells {
+    if cell is some(part) { palette.parts.has(part) }
+  } by {
+    prove if cell is some(part) {
+      used.has(key_of(part)) and used.keys().sorted().has(key_of(part))
+    }
+  }
+
   tiles = building.cells.map(cell => {
     part = cell else return empty
     palette.tile_of(part) else panic("the palette has every part")

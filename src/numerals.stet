@@ -74,6 +74,10 @@ pub spec fn is_alphanumeric(text: [u8]) -> Bool {
 
 pub fn write(edit out: List<u8>, number: Number) {
   claim out == old out + numeral(number)
+  claim out.size <= old out.size + 12 by {
+    digits_grow(number / letter_count, 99_999_999_999)
+    prove digits_of(99_999_999_999).size == 11 by { unfold digits_of(99_999_999_999) 12 }
+  }
 
   write_digits(edit out, number / letter_count)
   out.push(letter(number % letter_count))

@@ -26,6 +26,7 @@ pub fn Palette.cell(self, tile: Tile) -> Part? {
 pub fn Palette.tile_of(self, part: Part) -> Tile? {
   claim cost.steps() <= 64
   claim if result is some(tile) { tile <= @parts.size }
+  claim if @is_sorted() and @parts.has(part) { result is not none }
 
   at = @parts.partition_point(other => key_of(other) < key_of(part))
   if @parts.get(at) == part { Tile(at + 1) } else { none }

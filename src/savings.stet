@@ -17,13 +17,16 @@ pub spec fn needs_its_stamps(plan: Plan, grid: Grid) -> Bool {
   }) and (plan.stamps.is_empty() or size_with([], grid, plan.wiring) > code_size(plan))
 }
 
-// The length of the code that has these stamps, and fills for all the other cells.
+// The length of the code that has these stamps, and fills for all the other cells. It's 0 if
+// there's no such code, so that can never pass for a longer one.
 pub spec fn size_with(stamps: [Stamp], grid: Grid, wiring: [Link]) -> Int {
   opaque
 
   require stamps.size <= Size.max_items(), wiring.size <= Size.max_items()
 
-  fills = find_fills(grid, stamps.map(stamp => stamp.target))
+  targets = stamps.map(stamp => stamp.target)
+  if not (grid.is_sound() and targets.all(rect => grid.extent.holds(rect))) { return 0 }
+  fills = find_fills(grid, targets)
   code_size(Plan { extent: grid.extent, palette: grid.palette, fills, stamps, wiring })
 }
 

@@ -10,8 +10,10 @@ const max_buckets = 1 << 16
 pub data Sighting { fingerprint: u32, x: u16, y: u16, style: Style }
 
 type Bucket { slots: [Sighting?; bucket_size] = [none; bucket_size], next: u8 = 0 }
+  where next < bucket_size
 
 pub type Sightings { buckets: List<Bucket> }
+  claim @buckets.size > 0
 
 pub fn Sightings.new(expected: Size) -> Sightings {
   Sightings { buckets: List.filled(min(expected / 4 + 1, max_buckets), Bucket {}) }

@@ -7,7 +7,7 @@
 // Every cell of a stamp matches a source that comes earlier in reading order, so any choice among
 // the stamps restores the grid.
 
-import ./geometry { Edge, Rect, Side }
+import ./geometry { Edge, Extent, Rect, Side }
 import ./grid { Grid }
 import ./palette { Tile, empty }
 import ./sightings { Sighting, Sightings }
@@ -26,7 +26,7 @@ const comparisons_per_cell = 128
 // The 3 by 3 cells around one, in reading order.
 type Patch = [Tile; 9]
 
-type Proposal { stamp: Stamp, corners: Int, new_corners: Int }
+type Proposal { stamp: Stamp, corners: Size, new_corners: Size }
 
 type Search {
   grid: read Grid,
@@ -39,6 +39,10 @@ type Search {
 
 // Returns the stamps that cover the most corners first.
 pub fn propose_stamps(grid: Grid) -> List<Stamp> {
+  proved require grid.is_sound()
+
+  claim never panics
+  claim terminates
   claim every stamp in result { grid.agrees_with(images_of(grid.palette), stamp) }
   claim result.size <= grid.tiles.size
   claim result.sum(stamp => stamp.target.area()) <= max_coverage * grid.extent.area()
@@ -75,6 +79,11 @@ pub fn propose_stamps(grid: Grid) -> List<Stamp> {
 }
 
 fn patch_around(grid: Grid, x: Side, y: Side) -> Patch {
+  proved require grid.is_sound()
+
+  claim result.all(tile => tile <= grid.palette.parts.size)
+  claim never panics
+
   var patch = [empty; 9]
   for at in 0..9 {
     patch[at] = grid.tile_at(x + at % 3 - 1, y + at / 3 - 1) else empty
@@ -94,7 +103,18 @@ fn fingerprint(patch: Patch) -> u32 {
   u32(hash >> 32)
 }
 
+spec fn Search.is_sound(self) -> Bool {
+  @grid.is_sound()
+    and @images.size == @grid.palette.parts.size + 1
+    and @is_corner.size == @grid.tiles.size
+    and @is_covered.size == @grid.tiles.size
+}
+
 fn Search.new(grid: Grid) -> Search {
+  proved require grid.is_sound()
+
+  claim never panics
+
   area = grid.extent.area()
   Search {
     grid,
@@ -122,6 +142,9 @@ fn Search.image(self, patch: Patch, style: Style) -> Patch {
 }
 
 fn Search.best_match(edit self, sightings: Sightings, wanted: u32, x: Side, y: Side) -> Proposal? {
+  proved require @is_sound(), x < @grid.extent.width, y < @grid.extent.height
+
+  claim never panics
   claim if result is some(found) { @grid.agrees_with(@images, found.stamp) }
 
   var best: Proposal? = none
@@ -154,15 +177,23 @@ fn Proposal.merit(self) -> (Int, Int) { (@new_corners, @corners) }
 
 // Moves each edge of the seed's target outward in turn, until none of them can move.
 fn Search.grow(edit self, seed: Stamp) -> Rect {
+  proved require @is_sound()
   proved require @grid.agrees_in(@images, seed, seed.target)
 
+  claim never panics
+  claim terminates
   claim @grid.agrees_in(@images, seed, result) and result.encloses(seed.target)
 
   var rect = seed.target, can_move = [true; 4]
   while can_move.has(true) {
     invariant @grid.agrees_in(@images, seed, rect) and rect.encloses(seed.target)
+    decreases moves_left(@grid.extent, rect, can_move)
 
+    spec before = moves_left(@grid.extent, rect, can_move)
+    spec could_move = can_move
     for at, edge in Edge.all {
+      invariant every later in at..4 { can_move[later] == could_move[later] }
+      invariant moves_left(@grid.extent, rect, can_move) <= before - Int(could_move[..at].has(true))
       invariant @grid.agrees_in(@images, seed, rect) and rect.encloses(seed.target)
 
       if can_move[at]
@@ -178,8 +209,15 @@ fn Search.grow(edit self, seed: Stamp) -> Rect {
   rect
 }
 
+spec fn moves_left(extent: Extent, rect: Rect, can_move: [Bool; 4]) -> Int {
+  extent.width - rect.width + extent.height - rect.height + can_move.count(can => can)
+}
+
 // Whether the stamp would get every cell of the strip right, if it reached that far.
 fn Search.matches(edit self, stamp: Stamp, strip: Rect) -> Bool {
+  proved require @is_sound(), @grid.extent.holds(strip)
+
+  claim never panics
   claim if result and strip.width > 0 and strip.height > 0 {
     @grid.agrees_in(@images, stamp, strip)
   }
@@ -201,8 +239,10 @@ fn Search.matches(edit self, stamp: Stamp, strip: Rect) -> Bool {
 
 // Counts the corners in a match, and trims off its empty margins.
 fn Search.appraise(self, seed: Stamp, matched: Rect) -> Proposal {
+  proved require @is_sound()
   proved require @grid.agrees_in(@images, seed, matched) and matched.encloses(seed.target)
 
+  claim never panics
   claim @grid.agrees_with(@images, result.stamp)
 
   var target = seed.target, corners = 0, new_corners = 0

@@ -4,12 +4,17 @@ import ./format
 import ./numerals { numeral, numeral_grows }
 import ./savings { needs_its_runs, singles }
 import ./spelling { link_text, wiring_text }
-import ./wiring { Hop, Link, Run, give_start_of, unroll, wires_in }
+import ./wiring { Hop, Link, Run, give_start_of, max_wires, unroll, wires_in }
 
 // How many of a hop's latest appearances are tried as the start of a run.
 const max_candidates = 16
 
 pub fn find_links(hops: [Hop]) -> List<Link> {
+  proved require hops.size <= max_wires
+
+  claim result.size <= hops.size
+  claim never panics except ["deep recursion"]
+  claim terminates
   claim unroll(result) == hops
   claim needs_its_runs(result, hops)
 
@@ -65,6 +70,9 @@ fn longest_run(hops: [Hop], at: Int, starts: [Int]) -> Run? {
 
 // Returns the run if it's shorter than spelling out the hops that it stands for, or else one hop.
 fn shorter_link(hops: [Hop], offered: Run?) -> Link {
+  proved require 0 < hops.size <= max_wires, (offered?.count else 0) <= hops.size
+
+  claim never panics except ["deep recursion"]
   claim is_short(result, hops, 0)
 
   if offered is some(run) {

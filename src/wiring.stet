@@ -6,6 +6,9 @@ import ./geometry { Area, Extent, max_side }
 import ./numerals { Number }
 import ./refusal { Refusal }
 
+// The encoder keeps a Map of the wires that it has seen, and this is as many as a Map holds.
+pub const max_wires = 0xffff_ffff
+
 // The difference between two cells' numbers.
 pub type Step = Int where -max_side * max_side <= it <= max_side * max_side
 
@@ -101,6 +104,9 @@ spec fn are_hops_of(hops: [Hop], wires: [Wire], extent: Extent) -> Bool {
 }
 
 pub fn to_hops(wires: [Wire], extent: Extent) -> List<Hop> {
+  proved require wires.all(wire => is_on_grid(wire, extent))
+
+  claim never panics
   claim from_hops(result, extent) == wires
 
   var hops = List<Hop>(), previous: Area = 0
