@@ -53,7 +53,14 @@ export fn encode(building: Building) -> Text fails Flaw {
   // The only recursion writes a number's digits, and there are at most 11 of those.
   claim never panics except ["deep recursion"]
   claim terminates
+
   claim succeeds == building.is_sound()
+  claim (fails :wrong_cell_count) == (building.cells.size != building.width * building.height)
+  claim if fails :loose_wire(position) {
+    building.wires.get(position) is some(wire)
+      and not (building.is_part(wire.from) and building.is_part(wire.to))
+  }
+
   claim if succeeds { is_alphanumeric(result) }
 
   // My friend gets exactly what I built, unless their limits are too low for it.

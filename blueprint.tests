@@ -1,4 +1,5 @@
 import ./src/building { Part, Wire }
+import ./src/envelope
 import ./src/numerals { zigzag }
 import /tests/forge { forge }
 import /tests/sketch { sketch, wire }
@@ -134,4 +135,39 @@ test "a hundred wired rooms take less than twice the code of one" {
   code = encode(terrace(100))
   expect code.size < 2 * encode(terrace(1)).size
   expect decode(code, roomy).building == terrace(100)
+}
+
+// Whether the paste is turned away for its envelope, and not for what its body happens to say.
+fn is_noticed(pasted: [u8]) -> Bool {
+  _ = decode(pasted, roomy) catch refusal { return refusal is :damaged | :not_a_code }
+  false
+}
+
+test "a real code is refused after any one slip of the hand" {
+  code = copy encode(terrace(each(1, 7))).bytes
+  for at in 0..code.size {
+    expect is_noticed(code[..at]) and is_noticed(code[at + 1..])
+    expect is_noticed(code[..at] + code[at + 1..])
+    expect is_noticed(code[..=at] + code[at..])
+
+    for byte in 0..256 {
+      var typo = copy code
+      typo[at] = u8(byte)
+      expect is_noticed(typo) == (typo != code)
+    }
+
+    for other in 0..at {
+      var swapped = copy code
+      swapped.swap(at, other)
+      expect is_noticed(swapped) == (swapped != code)
+    }
+  }
+}
+
+test "a code that's cut short is refused even if its checksum happens to fit" (seed: u64) {
+  code = encode(town(seed))
+  body = envelope.open(code)
+  for end in 0..body.size {
+    expect decode(envelope.seal(body[..end]), roomy) fails :malformed
+  }
 }

@@ -28,7 +28,7 @@ pub spec fn Building.is_sound(self) -> Bool {
   @cells.size == @width * @height and @wires.all(wire => @is_part(wire.from) and @is_part(wire.to))
 }
 
-spec fn Building.is_part(self, point: Point) -> Bool {
+pub spec fn Building.is_part(self, point: Point) -> Bool {
   point.x < @width and point.y < @height and @cells.get(point.y * @width + point.x) is some(some(_))
 }
 

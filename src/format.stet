@@ -29,6 +29,7 @@ pub fn write(plan: Plan) -> List<u8> {
   claim terminates
   claim result.size == code_size(plan)
   claim is_alphanumeric(result)
+  claim envelope.open(result) == body_text(plan)
   claim read(result) == plan
 
   var body = List<u8>()

@@ -17,6 +17,7 @@ pub fn Extent.index(self, x: Int, y: Int) -> Area {
   require 0 <= x < @width, 0 <= y < @height
 
   claim result < @area()
+  claim result % @width == x, result / @width == y
 
   y * @width + x
 }

@@ -2,7 +2,7 @@
 
 import ./building { Part }
 import ./geometry { Extent, Rect }
-import ./numerals { numeral }
+import ./numerals { is_alphanumeric, numeral }
 import ./palette { key_of }
 import ./plan { Fill, Plan }
 import ./stamp { Stamp }
@@ -16,6 +16,8 @@ pub spec fn code_size(plan: Plan) -> Int {
 }
 
 pub spec fn body_text(plan: Plan) -> List<u8> {
+  claim is_alphanumeric(result)
+
   numeral(plan.extent.width)
     + numeral(plan.extent.height)
     + palette_text(plan.palette.parts)
@@ -68,13 +70,19 @@ pub spec fn key_after(parts: [Part], count: Int) -> Int {
   if parts.get(count - 1) is some(part) { key_of(part) + 1 } else { 0 }
 }
 
-pub spec fn palette_text(parts: [Part]) -> List<u8> { counted(key_texts(parts)) }
+pub spec fn palette_text(parts: [Part]) -> List<u8> {
+  claim is_alphanumeric(result)
+
+  counted(key_texts(parts))
+}
 
 pub spec fn key_texts(parts: [Part]) -> List<List<u8>> {
   range_list(0, parts.size).map(at => numeral(key_of(parts[at]) - key_after(parts, at)))
 }
 
 pub spec fn fills_text(fills: [Fill], extent: Extent, last_tile: Int) -> List<u8> {
+  claim is_alphanumeric(result)
+
   counted(fill_texts(fills, extent, last_tile))
 }
 
@@ -85,6 +93,8 @@ pub spec fn fill_texts(fills: [Fill], extent: Extent, last_tile: Int) -> List<Li
 
 pub spec fn fill_text(fill: Fill, next_cell: Int, extent: Extent, last_tile: Int) -> List<u8> {
   opaque
+
+  claim is_alphanumeric(result)
 
   rect = fill.rect
   skip = first_cell(rect, extent) - next_cell
@@ -100,6 +110,8 @@ spec fn numeral_if(is_given: Bool, number: Int) -> List<u8> {
 }
 
 pub spec fn stamps_text(stamps: [Stamp], extent: Extent) -> List<u8> {
+  claim is_alphanumeric(result)
+
   counted(stamp_texts(stamps, extent))
 }
 
@@ -111,6 +123,8 @@ pub spec fn stamp_texts(stamps: [Stamp], extent: Extent) -> List<List<u8>> {
 pub spec fn stamp_text(stamp: Stamp, previous: Int, extent: Extent) -> List<u8> {
   opaque
 
+  claim is_alphanumeric(result)
+
   numeral((first_cell(stamp.target, extent) - previous) * 3 + Int(stamp.style))
     + numeral(stamp.target.width)
     + numeral(stamp.target.height)
@@ -118,10 +132,16 @@ pub spec fn stamp_text(stamp: Stamp, previous: Int, extent: Extent) -> List<u8> 
     + numeral(signed(stamp.source_y - stamp.target.y))
 }
 
-pub spec fn wiring_text(links: [Link]) -> List<u8> { counted(links.map(link_text)) }
+pub spec fn wiring_text(links: [Link]) -> List<u8> {
+  claim is_alphanumeric(result)
+
+  counted(links.map(link_text))
+}
 
 pub spec fn link_text(link: Link) -> List<u8> {
   opaque
+
+  claim is_alphanumeric(result)
 
   match link {
     :single(hop) => numeral(signed(hop.offset) + 1) + numeral(signed(hop.span))
@@ -134,6 +154,8 @@ pub spec fn counted(entries: [List<u8>]) -> List<u8> { counted_up_to(entries, en
 
 pub spec fn counted_up_to(entries: [List<u8>], end: Int) -> List<u8> {
   require 0 <= end <= entries.size
+
+  claim if entries.all(entry => is_alphanumeric(entry)) { is_alphanumeric(result) }
 
   numeral(entries.size) + entries[..end].flat_map(entry => entry)
 }
