@@ -17,7 +17,8 @@ import ./refusal { Refusal }
 import ./spelling {
   body_text, can_spell, can_spell_fills, can_spell_stamps, cell_after, code_size, counted_up_to,
   entry_comes_next, fill_text, fill_texts, fills_text, first_cell, key_after, key_texts,
-  last_target, link_text, palette_text, stamp_text, stamp_texts, stamps_text, wiring_text,
+  last_target, link_text, palette_text, placement_of, stamp_text, stamp_texts, stamps_text,
+  wiring_text,
 }
 import ./stamp { Stamp, Style }
 import ./wiring { Hop, Link, Run, Step }
@@ -52,24 +53,58 @@ pub fn read(pasted: [u8]) -> Plan fails Refusal {
 
   claim if succeeds { result.is_in_bounds() }
   claim every plan: Plan {
-    if can_spell(plan)
-        and plan.wiring.size <= max_number
-        and envelope.open(pasted) returns body
-        and body == body_text(plan) {
-      succeeds and result == plan
-    }
+    if envelope.open(pasted) returns text and is_body_of(plan, text) { succeeds and result == plan }
   }
 
-  var reader = Reader { rest: envelope.open(pasted) }
+  body = envelope.open(pasted)
+  var reader = Reader { rest: body }
   width = reader.number_up_to(max_side)
   height = reader.number_up_to(max_side)
   extent = Extent { width, height }
+  prove every plan: Plan {
+    if is_body_of(plan, body) {
+      extent == plan.extent
+        and reader.rest
+          == palette_text(plan.palette.parts)
+            + fills_text(plan.fills, extent, plan.palette.parts.size)
+            + stamps_text(plan.stamps, extent)
+            + wiring_text(plan.wiring)
+    }
+  }
+
   palette = read_palette(edit reader, extent)
+  prove every plan: Plan {
+    if is_body_of(plan, body) {
+      palette == plan.palette
+        and reader.rest
+          == fills_text(plan.fills, extent, palette.parts.size)
+            + stamps_text(plan.stamps, extent)
+            + wiring_text(plan.wiring)
+    }
+  }
+
   fills = read_fills(edit reader, extent, u32(palette.parts.size))
+  prove every plan: Plan {
+    if is_body_of(plan, body) {
+      fills == plan.fills
+        and reader.rest == stamps_text(plan.stamps, extent) + wiring_text(plan.wiring)
+    }
+  }
+
   stamps = read_stamps(edit reader, extent)
+  prove every plan: Plan {
+    if is_body_of(plan, body) {
+      stamps == plan.stamps and reader.rest == wiring_text(plan.wiring)
+    }
+  }
+
   wiring = read_wiring(edit reader)
   if not reader.rest.is_empty() { fail :malformed }
   Plan { extent, palette, fills, stamps, wiring }
+}
+
+spec fn is_body_of(plan: Plan, text: [u8]) -> Bool {
+  can_spell(plan) and plan.wiring.size <= max_number and text == body_text(plan)
 }
 
 fn write_palette(edit out: List<u8>, palette: Palette) {
@@ -111,6 +146,15 @@ fn read_palette(edit reader: Reader, extent: Extent) -> Palette fails Refusal {
           and next_key == key_after(palette.parts, at)
           and old reader.rest == counted_up_to(key_texts(palette.parts), at) + reader.rest
       }
+    }
+
+    prove every palette: Palette {
+      if starts_with_palette(old reader.rest, palette, extent) {
+        next_key <= key_of(palette.parts[at])
+          and reader.rest.starts_with(numeral(key_of(palette.parts[at]) - next_key))
+      }
+    } by {
+      entry_comes_next(old reader.rest, key_texts(palette.parts), at, reader.rest)
     }
 
     key = PartKey.of(next_key + reader.number()) else fail :malformed
@@ -219,22 +263,57 @@ fn read_fill(edit reader: Reader, next_cell: Area, extent: Extent, last_tile: u3
   claim if succeeds { reader.rest.size < old reader.rest.size }
   claim if succeeds { extent.holds(result.rect) and result.tile <= last_tile }
   claim every fill: Fill {
-    text = fill_text(fill, next_cell, extent, last_tile)
-    if extent.holds(fill.rect)
-        and fill.tile <= last_tile
-        and next_cell <= first_cell(fill.rect, extent)
-        and (old reader.rest).starts_with(text) {
-      succeeds and result == fill and old reader.rest == text + reader.rest
+    if starts_with_fill(old reader.rest, fill, next_cell, extent, last_tile) {
+      succeeds
+        and result == fill
+        and old reader.rest == fill_text(fill, next_cell, extent, last_tile) + reader.rest
     }
   }
 
   first = reader.number()
   placement = if first <= last_tile { 0 } else { first - last_tile }
+  prove every fill: Fill {
+    if starts_with_fill(old reader.rest, fill, next_cell, extent, last_tile) {
+      (placement & wide == 0) == (fill.rect.width == 1)
+        and (placement & tall == 0) == (fill.rect.height == 1)
+        and next_cell + placement / shape_count == first_cell(fill.rect, extent)
+        and placement == placement_of(fill.rect, next_cell, extent)
+    }
+  } by {
+    prove placement == placement_of(fill.rect, next_cell, extent) by {
+      unfold fill_text(fill, next_cell, extent, last_tile)
+    }
+  }
+
   width = if placement & wide == 0 { 1 } else { reader.number_up_to(max_side) }
   height = if placement & tall == 0 { 1 } else { reader.number_up_to(max_side) }
   tile = if placement == 0 { first } else { reader.number_up_to(last_tile) }
+  prove every fill: Fill {
+    if starts_with_fill(old reader.rest, fill, next_cell, extent, last_tile) {
+      width == fill.rect.width
+        and height == fill.rect.height
+        and tile == fill.tile
+        and old reader.rest == fill_text(fill, next_cell, extent, last_tile) + reader.rest
+    }
+  } by {
+    unfold fill_text(fill, next_cell, extent, last_tile)
+  }
+
   rect = place(extent, next_cell + placement / shape_count, Extent { width, height })
   Fill { rect, tile: u32(tile) }
+}
+
+spec fn starts_with_fill(
+  text: [u8],
+  fill: Fill,
+  next_cell: Int,
+  extent: Extent,
+  last_tile: Int,
+) -> Bool {
+  extent.holds(fill.rect)
+    and fill.tile <= last_tile
+    and next_cell <= first_cell(fill.rect, extent)
+    and text.starts_with(fill_text(fill, next_cell, extent, last_tile))
 }
 
 fn write_stamps(edit out: List<u8>, plan: Plan) {

@@ -1,7 +1,7 @@
 // A building's cells as tiles, which is the form that the encoder searches.
 
-import ./building { Building }
-import ./geometry { Extent, Rect, Side }
+import ./building { Building, Part }
+import ./geometry { Extent, Rect, Side, max_side }
 import ./palette { Palette, PartKey, Tile, empty, key_of, part_of }
 import ./stamp { Images, Stamp }
 
@@ -19,37 +19,50 @@ pub fn Grid.of(building: Building) -> Grid {
 
   claim never panics
   claim result.extent.width == building.width, result.extent.height == building.height
-  claim if building.cells.size == result.extent.area() { result.is_sound() }
+  claim result.is_sound()
   claim result.tiles.size == building.cells.size
   claim every at, tile in result.tiles {
     tile <= result.palette.parts.size and result.palette.cell(tile) == building.cells[at]
   }
 
-  var used = Set<PartKey>()
-  for at, cell in building.cells {
-    invariant every seen in building.cells[..at] {
-      if seen is some(part) { used.has(key_of(part)) }
-    }
-
-    if cell is some(part) { used.add(key_of(part)) }
-  }
-
-  palette = Palette { parts: used.keys().sorted().map(key => part_of(key)) }
-  prove palette.is_sorted()
-  prove every cell in building.cells {
-    if cell is some(part) { palette.parts.has(part) }
-  } by {
-    prove if cell is some(part) {
-      used.has(key_of(part)) and used.keys().sorted().has(key_of(part))
-    }
-  }
-
+  palette = palette_for(building.cells)
   tiles = building.cells.map(cell => {
     part = cell else return empty
     palette.tile_of(part) else panic("the palette has every part")
   })
 
   Grid { extent: Extent { width: building.width, height: building.height }, palette, tiles }
+}
+
+fn palette_for(cells: [Part?]) -> Palette {
+  proved require cells.size <= max_side * max_side
+
+  claim never panics
+  claim result.is_sorted(), result.parts.size <= cells.size
+  claim every cell in cells {
+    if cell is some(part) { result.parts.has(part) }
+  }
+
+  var used = Set<PartKey>()
+  for at, cell in cells {
+    invariant used.size <= at
+    invariant every seen in cells[..at] {
+      if seen is some(part) { used.has(key_of(part)) }
+    }
+
+    if cell is some(part) { used.add(key_of(part)) }
+  }
+
+  keys = used.keys().sorted()
+  prove every later in 0..keys.size {
+    every earlier in 0..later { keys[earlier] < keys[later] }
+  }
+
+  prove every cell in cells {
+    if cell is some(part) { keys.has(key_of(part)) }
+  }
+
+  Palette { parts: keys.map(key => part_of(key)) }
 }
 
 // Returns none outside the grid.

@@ -41,4 +41,8 @@ pub fn key_of(part: Part) -> PartKey {
   Int(part.kind) * 4 + Int(part.facing)
 }
 
-pub fn part_of(key: PartKey) -> Part { Part { kind: u32(key / 4), facing: Facing.all[key % 4] } }
+pub fn part_of(key: PartKey) -> Part {
+  claim result.kind * 4 + Int(result.facing) == key
+
+  Part { kind: u32(key / 4), facing: Facing.all[key % 4] }
+}

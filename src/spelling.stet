@@ -97,12 +97,16 @@ pub spec fn fill_text(fill: Fill, next_cell: Int, extent: Extent, last_tile: Int
   claim is_alphanumeric(result)
 
   rect = fill.rect
-  skip = first_cell(rect, extent) - next_cell
-  placement = skip * 4 + Int(rect.width > 1) + 2 * Int(rect.height > 1)
+  placement = placement_of(rect, next_cell, extent)
   numeral_if(placement > 0, last_tile + placement)
     + numeral_if(rect.width > 1, rect.width)
     + numeral_if(rect.height > 1, rect.height)
     + numeral(fill.tile)
+}
+
+pub spec fn placement_of(rect: Rect, next_cell: Int, extent: Extent) -> Int {
+  skip = first_cell(rect, extent) - next_cell
+  skip * 4 + Int(rect.width > 1) + 2 * Int(rect.height > 1)
 }
 
 spec fn numeral_if(is_given: Bool, number: Int) -> List<u8> {
