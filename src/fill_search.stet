@@ -161,8 +161,6 @@ fn Canvas.gain(self, rect: Rect, tile: Tile) -> Int? {
 
   var total = 0
   for y in rect.y..rect.bottom() {
-    invariant total.abs() <= 2 * (y - rect.y) * rect.width
-
     start = @extent.index(rect.x, y)
     for spot in @spots[start..start + rect.width] { total += try spot.gain(tile) }
   }

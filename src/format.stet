@@ -73,6 +73,8 @@ pub fn read(pasted: [u8]) -> Plan fails Refusal {
   }
 
   palette = read_palette(edit reader, extent)
+
+  // Each list is read back, and leaves the text of those that follow it.
   prove every plan: Plan {
     if is_body_of(plan, body) {
       palette == plan.palette
@@ -92,6 +94,8 @@ pub fn read(pasted: [u8]) -> Plan fails Refusal {
   }
 
   stamps = read_stamps(edit reader, extent)
+
+  // Only the wires are left.
   prove every plan: Plan {
     if is_body_of(plan, body) {
       stamps == plan.stamps and reader.rest == wiring_text(plan.wiring)
@@ -476,6 +480,7 @@ fn read_wiring(edit reader: Reader) -> List<Link> fails Refusal {
       }
     }
 
+    // The text of the next link comes next.
     prove every written: List<Link> {
       if starts_with_wiring(old reader.rest, written) {
         reader.rest.starts_with(link_text(written[at]))

@@ -54,9 +54,6 @@ fn palette_for(cells: [Part?]) -> Palette {
   }
 
   keys = used.keys().sorted()
-  prove every later in 0..keys.size {
-    every earlier in 0..later { keys[earlier] < keys[later] }
-  }
 
   prove every cell in cells {
     if cell is some(part) { keys.has(key_of(part)) }

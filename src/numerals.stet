@@ -74,10 +74,7 @@ pub spec fn is_alphanumeric(text: [u8]) -> Bool {
 
 pub fn write(edit out: List<u8>, number: Number) {
   claim out == old out + numeral(number)
-  claim out.size <= old out.size + 12 by {
-    digits_grow(number / letter_count, 99_999_999_999)
-    prove digits_of(99_999_999_999).size == 11 by { unfold digits_of(99_999_999_999) 12 }
-  }
+  claim out.size <= old out.size + 12 by { digits_grow(number / letter_count, 99_999_999_999) }
 
   write_digits(edit out, number / letter_count)
   out.push(letter(number % letter_count))
@@ -123,7 +120,6 @@ pub fn Reader.number(edit self) -> Number fails Refusal {
 
   var digits: Number = 0
   for at, byte in @rest {
-    invariant @rest == old @rest
     invariant digits == value_of(@rest[..at])
     invariant every digit in @rest[..at] { '0' <= digit <= '9' }
 
@@ -141,7 +137,6 @@ pub fn Reader.number(edit self) -> Number fails Refusal {
       prove @rest[high.size] == letter(number % letter_count)
       prove at <= high.size
       prove @rest[..at] == high[..at]
-      prove at == high.size or @rest[..at + 1] == high[..at + 1]
     }
 
     if letter_value(byte) is some(value) {

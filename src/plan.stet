@@ -118,7 +118,7 @@ fn paint(extent: Extent, fills: [Fill]) -> List<Tile> {
 }
 
 // Whether the stamps agree with the grid, and cover every cell where the tiles differ from it.
-spec fn complete(stamps: [Stamp], images: [Images], tiles: [Tile], grid: Grid) -> Bool {
+spec fn can_finish(stamps: [Stamp], images: [Images], tiles: [Tile], grid: Grid) -> Bool {
   tiles.size == grid.tiles.size
     and (every stamp in stamps { grid.agrees_with(images, stamp) })
     and (every cell, tile in tiles {
@@ -139,14 +139,14 @@ fn apply_stamps(edit tiles: [Tile], extent: Extent, stamps: [Stamp], images: [Im
   claim never panics
   claim tiles.all(tile => tile < images.size)
   claim every grid: Grid {
-    if grid.extent == extent and complete(stamps, images, old tiles, grid) { tiles == grid.tiles }
+    if grid.extent == extent and can_finish(stamps, images, old tiles, grid) { tiles == grid.tiles }
   }
 
   for cell, owner in find_owners(extent, stamps) {
     invariant tiles.all(tile => tile < images.size)
     invariant every later in cell..tiles.size { tiles[later] == (old tiles)[later] }
     invariant every grid: Grid {
-      if grid.extent == extent and complete(stamps, images, old tiles, grid) {
+      if grid.extent == extent and can_finish(stamps, images, old tiles, grid) {
         every done in 0..cell { tiles[done] == grid.tiles[done] }
       }
     }

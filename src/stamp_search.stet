@@ -192,7 +192,6 @@ fn Search.grow(edit self, seed: Stamp) -> Rect {
     spec before = moves_left(@grid.extent, rect, can_move)
     spec could_move = can_move
     for at, edge in Edge.all {
-      invariant every later in at..4 { can_move[later] == could_move[later] }
       invariant moves_left(@grid.extent, rect, can_move) <= before - Int(could_move[..at].has(true))
       invariant @grid.agrees_in(@images, seed, rect) and rect.encloses(seed.target)
 
@@ -250,8 +249,6 @@ fn Search.appraise(self, seed: Stamp, matched: Rect) -> Proposal {
     invariant matched.encloses(target)
 
     for x in matched.x..matched.right() {
-      invariant matched.encloses(target)
-
       cell = @grid.extent.index(x, y)
       if @grid.tiles[cell] != empty { target = target.joined(Rect.of_cell(x, y)) }
       corners += Int(@is_corner[cell])

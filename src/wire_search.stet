@@ -118,7 +118,6 @@ proof fn longer_entries_lengthen(links: [Link], at: Int, others: [Link]) {
 
   changed = links[..at] + others + links[at + 1..]
   numeral_grows(links.size, changed.size)
-  wiring_size(links)
   wiring_size(changed)
 }
 
