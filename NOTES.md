@@ -10,8 +10,9 @@
 ## Rules that must always hold
 1. My friend gets exactly what I built: every part, every direction and every wire.
 2. A repeat or a mirror is in my code only if the code would be longer without it.
-3. A code that's over my cell limit or my work limit is refused before any grid is built.
-4. Nothing that I paste can crash or hang my game.
+3. A code that's over my cell limit or my work limit is refused before any grid is built, and costs
+   only the time and memory that it takes to read.
+4. Nothing that I paste can crash or hang my game, and nor can copying any valid building.
 5. A code that was mistyped or cut short in the chat is refused.
 6. The parts list says exactly how many of each part the building takes.
 

@@ -65,12 +65,13 @@ int main(void) {
 - **`max_cells`** limits the width times the height. Each side can be up to 65,535.
 - **`max_work`** limits the sum of the bytes pasted, the cells in the grid, the cells that each
   rectangle, repeat and mirror covers, and the wires. A code from this encoder needs at most 11 for
-  each cell, plus its length and its wires. Allow 8 KB, plus 100 bytes for each unit of work. The
-  slowest hostile codes that we tried took about 100 ns a unit. For a code that's over a limit, only
-  the bytes pasted count toward those costs.
+  each cell, plus its length and its wires. The costliest hostile codes that we tried took about
+  110 ns for each unit of work, and under 100 bytes a unit plus 8 KB. For a code that's over a
+  limit, only the bytes pasted count toward those costs.
 - **A pasted code can name any kind of part,** so check the parts list before you build.
-- **A part whose facing is above 3 aborts the game** in `blueprint_encode`, so wrap a facing when you
-  turn it. So does a number that isn't a refusal, in `blueprint_explain`, and running out of memory.
+- **A part whose facing is above 3 aborts the game** in `blueprint_encode`, so wrap a facing when
+  you turn it. So does passing `blueprint_explain` a number that isn't a refusal, and so does
+  running out of memory.
 
 To survive an abort, make the call inside `blueprint_TRY`:
 ```c
@@ -80,7 +81,7 @@ if (blueprint_TRY(NULL, code = blueprint_encode(&building)) != blueprint_RETURNE
 }
 ```
 A bad argument leaks nothing. For a lack of memory to leak nothing either, pass a zeroed
-`blueprint_Heap` in place of `NULL`, and free the result inside a `blueprint_TRY` with the same heap.
+`blueprint_Heap` in place of `NULL`, and free the result inside a `blueprint_TRY` with that heap.
 
 A 64 by 64 town of five room designs takes 362 characters, 5 ms to encode and 0.1 ms to decode. At
 256 by 256 it's 3,107 characters, 160 ms and 0.6 ms. A random maze of that size takes over a second
@@ -88,25 +89,45 @@ to encode, so encode large selections away from the frame loop. hosts/c/bench.c 
 FORMAT.md describes the code itself.
 
 ## How sure is it?
-**Proved,** for any pasted bytes and any limits:
-- Decoding ends, and doesn't crash, unless the limits allow more than the machine's memory.
+The main claims are on `encode` and `decode`, in blueprint.stet. They suppose that C passes valid
+values, and that memory and stack don't run out.
+
+**Proved of encoding,** for any building with fewer than 2^32 wires:
+- It ends, and doesn't abort. It refuses a building exactly when the number of cells is wrong or a
+  wire lacks a part at one end, and then it names a real flaw.
+- The code has only letters and digits. Decoding it gives back every part, direction and wire, with
+  the wires in the same order, under any limits that allow its cells and the work given above.
+- The code would be longer without any one of its repeats or mirrors of cells, or without them all,
+  once the encoder had found rectangles for the cells that they leave. It would also be longer with
+  any one repeat of wires spelled out. It needn't be the shortest possible.
+
+**Proved of decoding,** for any pasted bytes and any limits:
+- It ends, and doesn't abort.
 - The grid is built only for a code that's within both limits, and a well-formed code that's within
   them is never refused as too large. The game never gets more cells than `max_cells`, or more cells
   and wires than `max_work`.
 - A decoded grid has width times height cells, and a part at both ends of every wire.
 - The parts list has each kind in the grid once, in order, with its exact count.
+- It costs no more than this:
 
-**Proved of the encoder,** for calls that return:
-- It refuses a building exactly when the number of cells is wrong or a wire lacks a part at one end.
-- Decoding its code gives back every part, direction and wire, with the wires in the same order.
-- The step that chooses repeats and mirrors of cells keeps one only if the code that it would write
-  without that one is longer, and so is the code with none. It needn't be the shortest possible.
+  | | Steps | Bytes of memory |
+  |-|-|-|
+  | Refusing n bytes as over a limit | 5 n + 36 | 100 n + 16 KB |
+  | Any paste | 1,210 `max_work` + 1,040 | 100 `max_work` + 32 KB, until the parts list is made |
+
+  These are in Stet's model of costs, where a step is about one pass of a loop, and a hash table
+  takes constant time. Most of the 1,210 is a loose allowance for sorting the parts list.
+
+**Checked on every call:** that each facing that C passes is one of the four, that a refusal is one
+of the six, and that there are fewer than 2^32 wires. Otherwise the call aborts.
 
 **Only tested:**
-- That the encoder finishes, doesn't abort, and finds the repeats and mirrors that you'd expect.
-- That the final code has just the repeats and mirrors that were chosen, and that a repeat of wires
-  is used only when it's shorter.
-- That a code with a changed, missing or swapped character, or one that's cut short, is refused. The
-  checksum is a CRC-32, which catches accidents and not forgery.
+- That the encoder finds the rectangles, repeats and mirrors that you'd expect. Its speed is only
+  measured.
+- That a code with a changed, missing, doubled or swapped character, or one that's cut short, is
+  refused. The checksum is a CRC-32, which catches accidents and not forgery.
 - That codes mean what FORMAT.md says, against a second, plain decoder in the tests.
-- That decoding's time and memory follow its work, on the hostile codes in hosts/c/costs.c.
+- Decoding's real time, and its real memory with the parts list, on the hostile codes in
+  hosts/c/costs.c. The prover can't count the memory of that list's sort.
+- That calls from C leak nothing, and that `blueprint_TRY` lets a game survive a bad facing, a bad
+  refusal or a lack of memory.

@@ -5,8 +5,8 @@
 
 #include <time.h>
 
-// README.md gives the bound on memory. The one on time is loose enough for a slow, busy machine, and
-// the codes are large enough that anything quadratic would still be far over it.
+// README.md gives the bound on memory. The one on time is loose enough for a slow, busy machine,
+// and the codes are large enough that anything quadratic would still be far over it.
 enum { BASE_BYTES = 8192, BYTES_PER_UNIT = 100, BASE_NS = 20000000, NS_PER_UNIT = 1000 };
 
 // MANY is just past a power of two, where a list has the most spare room.

@@ -182,7 +182,7 @@ static void test_game_survives_lack_of_memory(void) {
 int main(void) {
   blueprint_use_allocator(&counting_allocator);
   RUN(test_small_building);
-  CHECK(peak_bytes > 0);  // Otherwise the library isn't using the allocator, and no leak would show.
+  CHECK(peak_bytes > 0);  // If the library didn't use this allocator, no leak would show.
   RUN(test_null_lists);
   RUN(test_clipboard_that_is_not_utf8);
   RUN(test_bad_facing_aborts);
