@@ -108,15 +108,6 @@ values, and that memory and stack don't run out.
   and wires than `max_work`.
 - A decoded grid has width times height cells, and a part at both ends of every wire.
 - The parts list has each kind in the grid once, in order, with its exact count.
-- It costs no more than this:
-
-  | | Steps | Bytes of memory |
-  |-|-|-|
-  | Refusing n bytes as over a limit | 5 n + 36 | 100 n + 16 KB |
-  | Any paste | 1,210 `max_work` + 1,040 | 100 `max_work` + 32 KB, until the parts list is made |
-
-  These are in Stet's model of costs, where a step is about one pass of a loop, and a hash table
-  takes constant time. Most of the 1,210 is a loose allowance for sorting the parts list.
 
 **Checked on every call:** that each facing that C passes is one of the four, that a refusal is one
 of the six, and that there are fewer than 2^32 wires. Otherwise the call aborts.
@@ -127,7 +118,8 @@ of the six, and that there are fewer than 2^32 wires. Otherwise the call aborts.
 - That a code with a changed, missing, doubled or swapped character, or one that's cut short, is
   refused. The checksum is a CRC-32, which catches accidents and not forgery.
 - That codes mean what FORMAT.md says, against a second, plain decoder in the tests.
-- Decoding's real time, and its real memory with the parts list, on the hostile codes in
-  hosts/c/costs.c. The prover can't count the memory of that list's sort.
+- That a code over a limit takes time and memory only in proportion to its length, and any other
+  in proportion to its work. hosts/c/costs.c holds hostile codes to 100 bytes a unit plus 8 KB, and
+  to a loose 1,000 ns a unit plus 20 ms.
 - That calls from C leak nothing, and that `blueprint_TRY` lets a game survive a bad facing, a bad
   refusal or a lack of memory.

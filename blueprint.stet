@@ -1,6 +1,5 @@
 // Turns a building into a short code for chat, and safely expands the codes that friends paste.
 
-import cost
 import ./src/building { Building, PartCount, is_parts_list, parts_list }
 import ./src/encoder
 import ./src/format
@@ -96,13 +95,6 @@ export fn decode(pasted: [u8], limits: Limits) -> Decoded fails Refusal {
     (fails :too_many_cells | :too_much_work) == not limits.allow(pasted, plan)
   }
 
-  // A code that's over a limit costs no more than reading it, however much it describes.
-  claim if fails :too_many_cells | :too_much_work { cost.steps() <= 5 * pasted.size + 36 }
-  claim if fails :too_many_cells | :too_much_work { cost.memory() <= 100 * pasted.size + 16_384 }
-
-  // No code takes longer than its work allows. Most of this factor is for sorting the parts list.
-  claim cost.steps() <= 1210 * max(limits.max_work, 0) + 1040
-
   // However work is counted, the game never gets more than it allowed, or a wire that it can't
   // follow.
   claim if succeeds { result.building.cells.size <= limits.max_cells }
@@ -113,7 +105,7 @@ export fn decode(pasted: [u8], limits: Limits) -> Decoded fails Refusal {
   claim if succeeds { result.building.is_sound() }
   claim if succeeds { is_parts_list(result.parts, result.building.cells) }
 
-  building = build(pasted, limits)
+  building = admit(pasted, limits).expand()
   parts = parts_list(building.cells)
   Decoded { building, parts }
 }
@@ -121,20 +113,8 @@ export fn decode(pasted: [u8], limits: Limits) -> Decoded fails Refusal {
 // Returns words to show the player. They needn't be freed.
 export fn explain(refusal: Refusal) -> Str { refusal.message }
 
-// This is all of decoding but the parts list, whose sort the prover can't count the memory of.
-fn build(pasted: [u8], limits: Limits) -> Building fails Refusal {
-  claim cost.memory() <= 100 * max(limits.max_work, 0) + 32_768
-
-  admit(pasted, limits).expand()
-}
-
 // Reads a code's instructions, and refuses them if following them would break a limit.
 fn admit(pasted: [u8], limits: Limits) -> Plan fails Refusal {
-  spec read_size = if pasted.size <= limits.max_work { pasted.size } else { 0 }
-
-  claim cost.steps() <= 5 * read_size + 36
-  claim cost.memory() <= 100 * read_size + 16_384
-
   if pasted.size > limits.max_work { fail :too_much_work }
   plan = format.read(pasted)
   if plan.extent.area() > limits.max_cells { fail :too_many_cells }

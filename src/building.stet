@@ -1,7 +1,5 @@
 // A building as the game sees it: a grid of parts, and the wires between them.
 
-import cost
-
 pub type Facing = north | east | south | west
 
 // `kind` is the game's own number for a sort of part. Any number will do, including 0.
@@ -56,7 +54,6 @@ pub spec fn is_parts_list(list: [PartCount], cells: [Part?]) -> Bool {
 
 // Counts the parts of each kind, whichever way they face, from the lowest kind to the highest.
 pub fn parts_list(cells: [Part?]) -> List<PartCount> {
-  claim cost.steps() <= 1000 * cells.size + 1000
   claim is_parts_list(result, cells)
 
   var counts = Map<u32, Int>()

@@ -1,6 +1,5 @@
 // The outside of a code: "BP", a version, the body, and a checksum of all three.
 
-import cost
 import crc
 import ./numerals { is_alphanumeric, letter, letter_count }
 import ./refusal { Refusal }
@@ -20,8 +19,6 @@ pub fn seal(body: [u8]) -> List<u8> {
 
 // Returns a code's body. Chats often add spaces or a newline around a code, so those are ignored.
 pub fn open(pasted: [u8]) -> [u8] fails Refusal {
-  claim cost.steps() <= 2 * pasted.size + 32
-
   code = pasted.trim()
   if not code.starts_with(prefix) { fail :not_a_code }
 

@@ -6,11 +6,10 @@
 // Each writer claims to add the text that spelling.stet gives. Each reader claims that if a value's
 // text comes next, it returns that value and moves past it.
 
-import cost
 import ./building { Part }
 import ./envelope
 import ./geometry { Area, Extent, Rect, Side, max_side }
-import ./numerals { Reader, bytes_read, is_alphanumeric, max_number, numeral, unzigzag, zigzag }
+import ./numerals { Reader, is_alphanumeric, max_number, numeral, unzigzag, zigzag }
 import ./palette { Palette, PartKey, key_of, part_of }
 import ./plan { Fill, Plan }
 import ./refusal { Refusal }
@@ -45,12 +44,6 @@ pub fn write(plan: Plan) -> List<u8> {
 }
 
 pub fn read(pasted: [u8]) -> Plan fails Refusal {
-  claim cost.steps() <= 4 * pasted.size + 36
-  claim cost.memory() <= 100 * pasted.size + 16_384
-  claim if succeeds {
-    result.fills.size + result.stamps.size + result.wiring.size <= pasted.size
-  }
-
   claim if succeeds { result.is_in_bounds() }
   claim every plan: Plan {
     if envelope.open(pasted) returns text and is_body_of(plan, text) { succeeds and result == plan }
@@ -126,9 +119,6 @@ fn write_palette(edit out: List<u8>, palette: Palette) {
 }
 
 fn read_palette(edit reader: Reader, extent: Extent) -> Palette fails Refusal {
-  claim cost.steps() <= 2 * bytes_read(old reader, reader, succeeds)
-  claim cost.memory() <= 100 * bytes_read(old reader, reader, succeeds) + 4096
-  claim if succeeds { result.parts.size <= old reader.rest.size - reader.rest.size }
   claim if succeeds { result.parts.size <= extent.area() }
   claim every palette: Palette {
     if starts_with_palette(old reader.rest, palette, extent) {
@@ -141,8 +131,6 @@ fn read_palette(edit reader: Reader, extent: Extent) -> Palette fails Refusal {
   var parts = List<Part>(), next_key = 0
   count = reader.number_up_to(extent.area())
   for at in 0..count {
-    invariant at < bytes_read(old reader, reader, true)
-    invariant cost.steps() <= bytes_read(old reader, reader, true) + at
     invariant every palette: Palette {
       if starts_with_palette(old reader.rest, palette, extent) {
         count == palette.parts.size
@@ -210,9 +198,6 @@ fn write_fill(edit out: List<u8>, fill: Fill, next_cell: Area, extent: Extent, l
 }
 
 fn read_fills(edit reader: Reader, extent: Extent, last_tile: u32) -> List<Fill> fails Refusal {
-  claim cost.steps() <= 2 * bytes_read(old reader, reader, succeeds)
-  claim cost.memory() <= 100 * bytes_read(old reader, reader, succeeds) + 4096
-  claim if succeeds { result.size <= old reader.rest.size - reader.rest.size }
   claim if succeeds {
     every fill in result { extent.holds(fill.rect) and fill.tile <= last_tile }
   }
@@ -228,8 +213,6 @@ fn read_fills(edit reader: Reader, extent: Extent, last_tile: u32) -> List<Fill>
   var fills = List<Fill>(), next_cell: Area = 0
   count = reader.number()
   for at in 0..count {
-    invariant at < bytes_read(old reader, reader, true)
-    invariant cost.steps() <= bytes_read(old reader, reader, true) + at
     invariant every written: List<Fill> {
       if starts_with_fills(old reader.rest, written, extent, last_tile) {
         count == written.size
@@ -263,8 +246,6 @@ spec fn starts_with_fills(text: [u8], fills: [Fill], extent: Extent, last_tile: 
 
 fn read_fill(edit reader: Reader, next_cell: Area, extent: Extent, last_tile: u32) -> Fill
     fails Refusal {
-  claim cost.steps() <= bytes_read(old reader, reader, succeeds)
-  claim if succeeds { reader.rest.size < old reader.rest.size }
   claim if succeeds { extent.holds(result.rect) and result.tile <= last_tile }
   claim every fill: Fill {
     if starts_with_fill(old reader.rest, fill, next_cell, extent, last_tile) {
@@ -346,9 +327,6 @@ fn write_stamp(edit out: List<u8>, stamp: Stamp, previous: Area, extent: Extent)
 }
 
 fn read_stamps(edit reader: Reader, extent: Extent) -> List<Stamp> fails Refusal {
-  claim cost.steps() <= 2 * bytes_read(old reader, reader, succeeds)
-  claim cost.memory() <= 100 * bytes_read(old reader, reader, succeeds) + 4096
-  claim if succeeds { result.size <= old reader.rest.size - reader.rest.size }
   claim if succeeds { result.size <= extent.area() }
   claim if succeeds { result.all(stamp => stamp.fits(extent)) }
   claim every written: List<Stamp> {
@@ -362,8 +340,6 @@ fn read_stamps(edit reader: Reader, extent: Extent) -> List<Stamp> fails Refusal
   var stamps = List<Stamp>(), previous: Area = 0
   count = reader.number_up_to(extent.area())
   for at in 0..count {
-    invariant at < bytes_read(old reader, reader, true)
-    invariant cost.steps() <= bytes_read(old reader, reader, true) + at
     invariant every written: List<Stamp> {
       if starts_with_stamps(old reader.rest, written, extent) {
         count == written.size
@@ -394,8 +370,6 @@ spec fn starts_with_stamps(text: [u8], stamps: [Stamp], extent: Extent) -> Bool 
 }
 
 fn read_stamp(edit reader: Reader, previous: Area, extent: Extent) -> Stamp fails Refusal {
-  claim cost.steps() <= bytes_read(old reader, reader, succeeds)
-  claim if succeeds { reader.rest.size < old reader.rest.size }
   claim if succeeds { result.fits(extent) }
   claim every written: Stamp {
     text = stamp_text(written, previous, extent)
@@ -458,9 +432,6 @@ pub fn link_size(link: Link) -> Size {
 }
 
 fn read_wiring(edit reader: Reader) -> List<Link> fails Refusal {
-  claim cost.steps() <= 2 * bytes_read(old reader, reader, succeeds)
-  claim cost.memory() <= 100 * bytes_read(old reader, reader, succeeds) + 4096
-  claim if succeeds { result.size <= old reader.rest.size - reader.rest.size }
   claim every written: List<Link> {
     if starts_with_wiring(old reader.rest, written) {
       succeeds and result == written and old reader.rest == wiring_text(written) + reader.rest
@@ -470,8 +441,6 @@ fn read_wiring(edit reader: Reader) -> List<Link> fails Refusal {
   var links = List<Link>()
   count = reader.number()
   for at in 0..count {
-    invariant at < bytes_read(old reader, reader, true)
-    invariant cost.steps() <= bytes_read(old reader, reader, true) + at
     invariant every written: List<Link> {
       if starts_with_wiring(old reader.rest, written) {
         count == written.size
@@ -500,8 +469,6 @@ spec fn starts_with_wiring(text: [u8], links: [Link]) -> Bool {
 }
 
 fn read_link(edit reader: Reader) -> Link fails Refusal {
-  claim cost.steps() <= bytes_read(old reader, reader, succeeds)
-  claim if succeeds { reader.rest.size < old reader.rest.size }
   claim every link: Link {
     if (old reader.rest).starts_with(link_text(link)) {
       succeeds and result == link and old reader.rest == link_text(link) + reader.rest

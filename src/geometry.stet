@@ -1,7 +1,5 @@
 // Sizes and rectangles. Cells are numbered in reading order: west to east, then north to south.
 
-import cost
-
 pub const max_side = 0xffff
 
 // A coordinate or a length, in cells.
@@ -45,7 +43,6 @@ pub spec fn Extent.is_inside(self, cell: Int, rect: Rect) -> Bool {
 pub fn Extent.fill<T: Plain>(self, edit cells: [T], rect: Rect, value: T) {
   require cells.size == @area(), @holds(rect)
 
-  claim cost.steps() <= 2 * rect.area()
   claim every cell in 0..cells.size {
     identical(cells[cell], if @is_inside(cell, rect) { value } else { (old cells)[cell] })
   }

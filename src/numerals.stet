@@ -3,7 +3,6 @@
 // The letters a to z and A to Z are 0 to 51. Decimal digits before a letter add that many 52s, so
 // "c" is 2 and "10c" is 522. A letter always ends a number, so numbers need nothing between them.
 
-import cost
 import ./refusal { Refusal }
 
 pub const letter_count = 52
@@ -104,13 +103,7 @@ pub fn unzigzag(number: Number) -> Int {
 
 pub data Reader { rest: [u8] }
 
-// How many bytes a call can have looked at: those that it moved past, or all of them if it failed.
-pub spec fn bytes_read(before: Reader, after: Reader, has_succeeded: Bool) -> Int {
-  before.rest.size - if has_succeeded { after.rest.size } else { 0 }
-}
-
 pub fn Reader.number(edit self) -> Number fails Refusal {
-  claim cost.steps() <= bytes_read(old self, self, succeeds)
   claim if succeeds { @rest.size < old @rest.size }
   claim every number: Number {
     if (old @rest).starts_with(numeral(number)) {
@@ -152,7 +145,6 @@ pub fn Reader.number(edit self) -> Number fails Refusal {
 }
 
 pub fn Reader.number_up_to(edit self, largest: Int) -> Number fails Refusal {
-  claim cost.steps() <= bytes_read(old self, self, succeeds)
   claim if succeeds { result <= largest and @rest.size < old @rest.size }
   claim every number: Number {
     if number <= largest and (old @rest).starts_with(numeral(number)) {

@@ -1,6 +1,5 @@
 // Numbers the parts that one building uses, so that a code spells out each kind only once.
 
-import cost
 import ./building { Facing, Part }
 
 // 0 for an empty cell, or 1 more than a position in a palette.
@@ -24,7 +23,6 @@ pub fn Palette.cell(self, tile: Tile) -> Part? {
 }
 
 pub fn Palette.tile_of(self, part: Part) -> Tile? {
-  claim cost.steps() <= 64
   claim if result is some(tile) { tile <= @parts.size }
   claim if @is_sorted() and @parts.has(part) { result is not none }
 

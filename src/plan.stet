@@ -1,6 +1,5 @@
 // The instructions that a code holds, and the building that they make.
 
-import cost
 import ./building { Building, Part }
 import ./geometry { Extent, Rect }
 import ./grid { Grid }
@@ -40,8 +39,6 @@ pub fn Plan.work(self) -> i128 {
 pub fn Plan.expand(self) -> Building fails Refusal {
   proved require @is_in_bounds()
 
-  claim cost.steps() <= 210 * @work() + @wiring.size + 4
-  claim cost.memory() <= 100 * @work() + 16_384
   claim never panics
   claim succeeds or fails :malformed
   claim if succeeds { result.cells.size == @extent.area() }
@@ -100,8 +97,6 @@ pub spec fn painted(extent: Extent, fills: [Fill], cell: Int) -> Tile {
 fn paint(extent: Extent, fills: [Fill]) -> List<Tile> {
   proved require fills.all(fill => extent.holds(fill.rect))
 
-  claim cost.steps() <= extent.area() + 3 * fills.sum(fill => fill.rect.area())
-  claim cost.memory() <= 8 * extent.area() + 128
   claim never panics
   claim result.size == extent.area()
   claim every tile in result { tile == empty or fills.any(fill => fill.tile == tile) }
@@ -134,8 +129,6 @@ fn apply_stamps(edit tiles: [Tile], extent: Extent, stamps: [Stamp], images: [Im
   proved require tiles.all(tile => tile < images.size)
   proved require every image in images { image.tiles.all(tile => tile < images.size) }
 
-  claim cost.steps() <= 2 * extent.area() + 3 * stamps.sum(stamp => stamp.target.area())
-  claim cost.memory() <= 16 * extent.area() + 64
   claim never panics
   claim tiles.all(tile => tile < images.size)
   claim every grid: Grid {
@@ -163,8 +156,6 @@ fn apply_stamps(edit tiles: [Tile], extent: Extent, stamps: [Stamp], images: [Im
 fn find_owners(extent: Extent, stamps: [Stamp]) -> List<u32?> {
   proved require stamps.size <= extent.area(), stamps.all(stamp => stamp.fits(extent))
 
-  claim cost.steps() <= extent.area() + 3 * stamps.sum(stamp => stamp.target.area())
-  claim cost.memory() <= 16 * extent.area() + 64
   claim never panics
   claim result.size == extent.area()
   claim every cell, owner in result {

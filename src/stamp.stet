@@ -1,6 +1,5 @@
 // A stamp is a repeat or a mirror image: a rectangle that takes its cells from another rectangle.
 
-import cost
 import ./building { Facing, Part }
 import ./geometry { Extent, Rect, Side }
 import ./palette { Palette, Tile, empty }
@@ -46,8 +45,6 @@ pub fn Images.under(self, style: Style) -> Tile { @tiles[Int(style)] }
 // A part turns around only if the palette has it facing the other way. Games give walls and floors
 // one fixed facing, and if those turned too, no half of a house would mirror the other.
 pub fn images_of(palette: Palette) -> List<Images> {
-  claim cost.steps() <= 200 * palette.parts.size + 4
-  claim cost.memory() <= 36 * palette.parts.size + 4096
   claim result.size == palette.parts.size + 1
   claim every images in result { images.tiles.all(tile => tile <= palette.parts.size) }
 

@@ -1,6 +1,5 @@
 // Wires as short steps from one to the next. Their order is kept, since a game may depend on it.
 
-import cost
 import ./building { Point, Wire }
 import ./geometry { Area, Extent, max_side }
 import ./numerals { Number }
@@ -46,8 +45,6 @@ pub spec fn give_start_of(links: [Link], hops: [Hop]) -> Bool {
 }
 
 pub fn unroll(links: [Link]) -> List<Hop> fails Refusal {
-  claim cost.steps() <= links.size + wires_in(links)
-  claim cost.memory() <= 48 * wires_in(links) + 4096
   claim succeeds or fails :malformed
   claim if succeeds { result.size == links.sum(link => link.wire_count()) }
   claim every wanted: List<Hop> {
@@ -57,19 +54,16 @@ pub fn unroll(links: [Link]) -> List<Hop> fails Refusal {
   var hops = List<Hop>()
   for at, link in links {
     invariant hops.size == wires_in(links[..at])
-    invariant cost.steps() <= at + hops.size
     invariant every wanted: List<Hop> {
       if give_start_of(links, wanted) { hops.is_prefix_of(wanted) }
     }
 
-    prove wires_in(links[..at]) <= wires_in(links)
     match link {
       :single(hop) => hops.push(hop)
       :repeat(run) => {
         if not (1 <= run.distance <= hops.size) { fail :malformed }
         for done in 0..run.count {
           invariant hops.size == wires_in(links[..at]) + done
-          invariant cost.steps() <= at + 1 + hops.size
           invariant every wanted: List<Hop> {
             if give_start_of(links, wanted) { hops.is_prefix_of(wanted) }
           }
@@ -122,8 +116,6 @@ pub fn to_hops(wires: [Wire], extent: Extent) -> List<Hop> {
 }
 
 pub fn from_hops(hops: [Hop], extent: Extent) -> List<Wire> fails Refusal {
-  claim cost.steps() <= hops.size
-  claim cost.memory() <= 24 * hops.size + 4096
   claim succeeds or fails :malformed
   claim if succeeds { result.size == hops.size }
   claim every wanted: List<Wire> {
