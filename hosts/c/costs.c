@@ -147,6 +147,14 @@ static void test_long_codes(void) {
   check_malformed("endless numeral");
 }
 
+static void test_fills_that_just_outgrow_their_list(void) {
+  int64_t count = 13057;
+  WRITE(SIDE, SIDE, 1, 0, count);
+  REPEAT(count, 1);
+  WRITE(0, 0);
+  check_refusals("outgrown fills", AREA, AREA + count);
+}
+
 static void test_short_codes_with_much_work(void) {
   WRITE(SIDE, SIDE, 0, 0, 0, 0);
   check_building("empty grid", AREA, AREA, ACCEPTED);
@@ -172,6 +180,7 @@ int main(void) {
   blueprint_use_allocator(&counting_allocator);
   test_short_codes_for_vast_buildings();
   test_long_codes();
+  test_fills_that_just_outgrow_their_list();
   test_short_codes_with_much_work();
   puts("The costs are within their bounds.");
 }
