@@ -9,7 +9,6 @@
 // and the codes are large enough that anything quadratic would still be far over it.
 enum { BASE_BYTES = 8192, BYTES_PER_UNIT = 100, BASE_NS = 20000000, NS_PER_UNIT = 1000 };
 
-// MANY is just past a power of two, where a list has the most spare room.
 enum { VAST = UINT16_MAX, SIDE = 513, AREA = SIDE * SIDE, MANY = (1 << 18) + 1, COATS = 100 };
 
 static const char letters[] = "abcdefghijklmnopqrstuvwxyzABCDEFGHIJKLMNOPQRSTUVWXYZ";
@@ -58,11 +57,16 @@ static int decode_within(const char *name, blueprint_Bytes pasted, blueprint_Lim
   bool is_accepted = decoded.kind == blueprint_DecodedOrRefusal_ok;
   if (is_accepted) blueprint_drop_Decoded(&decoded.ok);
 
-  printf("%-16s %-8s %9zu units %9zu bytes %10.0f ns\n", name, is_accepted ? "accepted" : "refused",
-         units, peak_bytes, ns);
+  bool is_small = peak_bytes <= BASE_BYTES + BYTES_PER_UNIT * units;
+  bool is_quick = ns <= BASE_NS + NS_PER_UNIT * (double)units;
+  if (units >= MANY || !is_small || !is_quick) {
+    printf("%-16s %-8s %9zu units %9zu bytes %10.0f ns\n", name,
+           is_accepted ? "accepted" : "refused", units, peak_bytes, ns);
+  }
+
   CHECK(bytes_held == 0);
-  CHECK(peak_bytes <= BASE_BYTES + BYTES_PER_UNIT * units);
-  CHECK(ns <= BASE_NS + NS_PER_UNIT * (double)units);
+  CHECK(is_small);
+  CHECK(is_quick);
   return is_accepted ? ACCEPTED : decoded.failed;
 }
 
@@ -110,40 +114,44 @@ static void test_short_codes_for_vast_buildings(void) {
   }
 }
 
-static void test_long_codes(void) {
-  WRITE(SIDE, SIDE, MANY);
-  REPEAT(MANY, 0);
-  WRITE(0, 0, 0);
-  check_building("long palette", AREA, AREA, ACCEPTED);
+static void test_long_codes(int64_t count) {
+  int64_t side = 1;
+  while (side * side <= count) side++;
+  int64_t area = side * side;
 
-  WRITE(SIDE, SIDE, 1, 0, MANY);
-  REPEAT(MANY, 1);
+  WRITE(side, side, count);
+  REPEAT(count, 0);
+  WRITE(0, 0, 0);
+  check_building("long palette", area, area, ACCEPTED);
+
+  WRITE(side, side, 1, 0, count);
+  REPEAT(count, 1);
   WRITE(0, 0);
-  check_building("tiny fills", AREA, AREA + MANY, ACCEPTED);
+  check_building("tiny fills", area, area + count, ACCEPTED);
 
   // The kinds are shuffled, so that the parts list has to be sorted.
-  WRITE(SIDE, SIDE, MANY);
-  REPEAT(MANY, 3);
-  WRITE(MANY);
-  for (int64_t cell = 0; cell < MANY; cell++) WRITE(1 + cell * 100003 % MANY);
+  WRITE(side, side, count);
+  REPEAT(count, 3);
+  WRITE(count);
+  for (int64_t cell = 0; cell < count; cell++) WRITE(1 + cell * 100003 % count);
   WRITE(0, 0);
-  check_building("unique kinds", AREA, AREA + MANY, ACCEPTED);
+  check_building("unique kinds", area, area + count, ACCEPTED);
 
-  WRITE(SIDE, SIDE, 0, 0, MANY);
-  REPEAT(MANY, 3, 1, 1, 0, 0);
+  WRITE(side, side, 0, 0, count);
+  REPEAT(count, 3, 1, 1, 0, 0);
   WRITE(0);
-  check_building("tiny stamps", AREA, AREA + MANY, ACCEPTED);
+  check_building("tiny stamps", area, area + count, ACCEPTED);
 
-  WRITE(1, 1, 1, 0, 1, 1, 0, MANY);
-  REPEAT(MANY, 1, 0);
-  check_building("single wires", 1, 2 + MANY, ACCEPTED);
+  WRITE(1, 1, 1, 0, 1, 1, 0, count);
+  REPEAT(count, 1, 0);
+  check_building("single wires", 1, 2 + count, ACCEPTED);
 
-  WRITE(1, 1, 1, 0, 1, 1, 0, MANY, 1, 0);
-  REPEAT(MANY - 1, 0, 1, 0);
+  WRITE(1, 1, 1, 0, 1, 1, 0, count, 1, 0);
+  REPEAT(count - 1, 0, 1, 0);
   check_building("empty repeats", 1, 3, ACCEPTED);
 
-  memset(code + code_size, '0', MANY);
-  code_size += MANY;
+  memset(code + code_size, '0', count);
+  code_size += count;
   check_malformed("endless numeral");
 }
 
@@ -168,18 +176,28 @@ static void test_short_codes_with_much_work(void) {
   REPEAT(COATS, 2, 1, VAST, 2, 0);
   WRITE(0);
   check_building("thin mirrors", 4 * VAST, (4 + COATS) * VAST, ACCEPTED);
+}
 
-  WRITE(1, 1, 1, 0, 1, 1, 0, 2, 1, 0, 0, 1, MANY - 1);
-  check_building("repeated wires", 1, 2 + MANY, ACCEPTED);
+static void test_short_codes_with_many_wires(int64_t count) {
+  WRITE(1, 1, 1, 0, 1, 1, 0, 2, 1, 0, 0, 1, count - 1);
+  check_building("repeated wires", 1, 2 + count, ACCEPTED);
 
-  WRITE(1, 1, 0, 0, 0, 2, 1, 0, 0, 1, MANY - 1);
-  check_building("loose wires", 1, 1 + MANY, blueprint_Refusal_malformed);
+  WRITE(1, 1, 0, 0, 0, 2, 1, 0, 0, 1, count - 1);
+  check_building("loose wires", 1, 1 + count, blueprint_Refusal_malformed);
+}
+
+// A list takes the most memory just after it has grown, and only the runtime knows when that is.
+static void test_lists_of_all_lengths(void) {
+  for (int64_t count = MANY; count > 0; count -= 1 + count / (count > 20000 ? 2 : 64)) {
+    test_long_codes(count);
+    test_short_codes_with_many_wires(count);
+  }
 }
 
 int main(void) {
   blueprint_use_allocator(&counting_allocator);
   test_short_codes_for_vast_buildings();
-  test_long_codes();
+  test_lists_of_all_lengths();
   test_fills_that_just_outgrow_their_list();
   test_short_codes_with_much_work();
   puts("The costs are within their bounds.");
