@@ -1,7 +1,7 @@
 // Spells a plan as a code, and reads one back. FORMAT.md describes the layout.
 //
-// The reader never reserves room for a count that it has read, so its memory depends only on the
-// length of the code.
+// The reader never reserves room for more entries than there are bytes left, so its memory depends
+// only on the length of the code.
 //
 // Each writer claims to add the text that spelling.stet gives. Each reader claims that if a value's
 // text comes next, it returns that value and moves past it.
@@ -212,6 +212,9 @@ fn read_fills(edit reader: Reader, extent: Extent, last_tile: u32) -> List<Fill>
 
   var fills = List<Fill>(), next_cell: Area = 0
   count = reader.number()
+
+  // One letter can be a whole fill, so a list that grew by doubling would be the costliest by far.
+  fills.reserve(min(count, reader.rest.size))
   for at in 0..count {
     invariant every written: List<Fill> {
       if starts_with_fills(old reader.rest, written, extent, last_tile) {

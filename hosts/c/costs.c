@@ -150,6 +150,10 @@ static void test_long_codes(int64_t count) {
   REPEAT(count - 1, 0, 1, 0);
   check_building("empty repeats", 1, 3, ACCEPTED);
 
+  WRITE(side, side, 1, 0, INT64_C(1) << 40);
+  REPEAT(count, 1);
+  check_malformed("too few fills");
+
   memset(code + code_size, '0', count);
   code_size += count;
   check_malformed("endless numeral");
