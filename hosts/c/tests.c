@@ -2,6 +2,7 @@
 
 #include "checks.h"
 
+#include <pthread.h>
 #include <signal.h>
 #include <sys/resource.h>
 #include <sys/wait.h>
@@ -173,6 +174,22 @@ static void test_game_survives_lack_of_memory(void) {
   blueprint_drop_Text(&code);
 }
 
+static void *run_small_building(void *unused) {
+  test_small_building();
+  return unused;
+}
+
+static void test_thread_with_small_stack(void) {
+  long least = sysconf(_SC_THREAD_STACK_MIN), size = 64 << 10;
+  pthread_attr_t attributes;
+  pthread_t thread;
+  CHECK(pthread_attr_init(&attributes) == 0);
+  CHECK(pthread_attr_setstacksize(&attributes, size < least ? least : size) == 0);
+  CHECK(pthread_create(&thread, &attributes, run_small_building, NULL) == 0);
+  CHECK(pthread_join(thread, NULL) == 0);
+  pthread_attr_destroy(&attributes);
+}
+
 #define RUN(test)           \
   do {                      \
     test();                 \
@@ -190,5 +207,6 @@ int main(void) {
   RUN(test_empty_cell_may_hold_any_facing);
   RUN(test_game_survives_bad_refusal);
   RUN(test_game_survives_lack_of_memory);
+  RUN(test_thread_with_small_stack);
   puts("The C tests passed.");
 }
