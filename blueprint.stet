@@ -49,8 +49,7 @@ pub type Flaw =
 export fn encode(building: Building) -> Text fails Flaw {
   require building.wires.size <= max_wires
 
-  // The only recursion writes a number's digits, and there are at most 11 of those.
-  claim never panics except ["deep recursion"]
+  claim never panics
   claim terminates
 
   claim succeeds == building.is_sound()

@@ -28,7 +28,7 @@ type Draft { grid: Grid, wiring: List<Link> }
 pub fn plan_for(building: Building) -> Plan {
   proved require building.is_sound(), building.wires.size <= max_wires
 
-  claim never panics except ["deep recursion"]
+  claim never panics
   claim terminates
   claim can_spell(result) and result.is_in_bounds()
   claim result.expand() == building
@@ -64,7 +64,7 @@ spec fn Draft.can_use(self, stamps: [Stamp]) -> Bool {
 fn Draft.of(building: Building) -> Draft {
   proved require building.is_sound(), building.wires.size <= max_wires
 
-  claim never panics except ["deep recursion"]
+  claim never panics
 
   grid = Grid.of(building)
   hops = wiring.to_hops(building.wires, grid.extent)
@@ -91,7 +91,7 @@ fn Draft.plan(self, stamps: [Stamp]) -> Plan {
 fn Draft.measure(self, stamps: [Stamp]) -> Size {
   proved require @can_use(stamps), is_in_order(stamps)
 
-  claim never panics except ["deep recursion"]
+  claim never panics
   claim result == size_with(stamps, @grid, @wiring)
 
   format.write(@plan(stamps)).size
@@ -123,7 +123,7 @@ spec fn starts_by(rect: Rect, other: Rect) -> Bool { (rect.y, rect.x) <= (other.
 fn Draft.affordable(self, stamps: [Stamp]) -> [Stamp] {
   proved require @can_use(stamps)
 
-  claim never panics except ["deep recursion"]
+  claim never panics
   claim terminates
   claim result.is_prefix_of(stamps)
 
@@ -141,7 +141,7 @@ fn Draft.affordable(self, stamps: [Stamp]) -> [Stamp] {
 fn Draft.worthwhile(self, stamps: [Stamp]) -> List<Stamp> {
   proved require @can_use(stamps)
 
-  claim never panics except ["deep recursion"]
+  claim never panics
   claim terminates
   claim is_choice_of(result, stamps)
   claim every at in 0..result.size {
@@ -188,7 +188,7 @@ fn Draft.worthwhile(self, stamps: [Stamp]) -> List<Stamp> {
 fn Draft.try_without(self, kept: [Stamp], stamp: Stamp, size: Size) -> (Size, Size)? {
   proved require @can_use(kept), is_in_order(kept)
 
-  claim never panics except ["deep recursion"]
+  claim never panics
   claim if result is some((at, fewer_size)) {
     at < kept.size and fewer_size == size_with(kept.without(at), @grid, @wiring)
   } else {

@@ -25,7 +25,7 @@ import ./wiring { Hop, Link, Run, Step }
 pub fn write(plan: Plan) -> List<u8> {
   proved require can_spell(plan), plan.wiring.size <= max_number
 
-  claim never panics except ["deep recursion"]
+  claim never panics
   claim terminates
   claim result.size == code_size(plan)
   claim is_alphanumeric(result)

@@ -13,7 +13,7 @@ pub fn find_links(hops: [Hop]) -> List<Link> {
   proved require hops.size <= max_wires
 
   claim result.size <= hops.size
-  claim never panics except ["deep recursion"]
+  claim never panics
   claim terminates
   claim unroll(result) == hops
   claim needs_its_runs(result, hops)
@@ -72,7 +72,7 @@ fn longest_run(hops: [Hop], at: Int, starts: [Int]) -> Run? {
 fn shorter_link(hops: [Hop], offered: Run?) -> Link {
   proved require 0 < hops.size <= max_wires, (offered?.count else 0) <= hops.size
 
-  claim never panics except ["deep recursion"]
+  claim never panics
   claim is_short(result, hops, 0)
 
   if offered is some(run) {
