@@ -83,9 +83,15 @@ pub fn write(edit out: List<u8>, number: Number) {
 fn write_digits(edit out: List<u8>, number: Number) {
   claim out == old out + digits_of(number)
 
-  if number == 0 { return }
-  write_digits(edit out, number / 10)
-  out.push(u8('0' + number % 10))
+  start = out.size
+  var rest = number
+  while rest > 0 {
+    invariant start <= out.size and out[..start] == old out
+    invariant digits_of(rest) + out[start..] == digits_of(number)
+
+    out.insert(start, u8('0' + rest % 10))
+    rest /= 10
+  }
 }
 
 // Numbers 0, -1, 1, -2, 2… as 0, 1, 2, 3, 4…, so that a small step either way is short.
