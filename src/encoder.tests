@@ -50,3 +50,29 @@ test "towns use every style of stamp" {
   for seed in 0..40 { used.extend(styles_used(town(u64(seed)))) }
   expect used == Set.of(Style.all)
 }
+
+test "a mirrored half is found in bare walls on empty ground" {
+  walls = sketch([
+    "######################",
+    "#..#...#......#...#..#",
+    "#..#...########...#..#",
+    "########.#..#.########",
+    "#....#...#..#...#....#",
+    "#....#...#..#...#....#",
+    "######################",
+  ])
+
+  expect styles_used(walls) == [:left_right_mirror]
+}
+
+test "a repeated street is found, though all of its rooms have the same corners" {
+  var wall = "", rooms = ""
+  for width in [2, 7, 4, 9, 3, 8, 5, 10, 6, 11] {
+    wall.add("#".repeat(width + 1))
+    rooms.add("#" + "_".repeat(width))
+  }
+
+  street = sketch([wall, rooms, rooms])
+  longer = sketch([wall + wall, rooms + rooms, rooms + rooms])
+  expect code_for(longer).size <= code_for(street).size + 10
+}
