@@ -1,4 +1,6 @@
+import ./building { Part }
 import ./stamp { Style }
+import /tests/floor_plans { floor_plan }
 import /tests/sketch { sketch }
 import /tests/towns { town }
 
@@ -75,4 +77,37 @@ test "a repeated street is found, though all of its rooms have the same corners"
   street = sketch([wall, rooms, rooms])
   longer = sketch([wall + wall, rooms + rooms, rooms + rooms])
   expect code_for(longer).size <= code_for(street).size + 10
+}
+
+type SecondHalf = left_empty | repeated | mirrored
+
+// The plan, with a second half to the east of it or to the south.
+fn doubled(plan: Building, is_eastward: Bool, second_half: SecondHalf) -> Building {
+  width = if is_eastward { 2 * plan.width } else { plan.width }
+  height = if is_eastward { plan.height } else { 2 * plan.height }
+  cells: List<Part?> = List.filled_by(Int(width) * height, cell => {
+    (x, y) = (cell % width, cell / width)
+    if x < plan.width and y < plan.height { return plan.cells[y * plan.width + x] }
+    match second_half {
+      :left_empty => none
+      :repeated => plan.cells[y % plan.height * plan.width + x % plan.width]
+      :mirrored if is_eastward => plan.cells[y * plan.width + width - 1 - x]
+      :mirrored => plan.cells[(height - 1 - y) * plan.width + x]
+    }
+  })
+
+  Building { width, height, cells }
+}
+
+// A copy that's missed about doubles the code. One that's found adds a stamp, but it may also
+// change what's chosen for the first half.
+test "a half that repeats or mirrors a floor plan costs far less than the plan" (
+  seed: u64,
+  is_eastward: Bool,
+  is_mirrored: Bool,
+) {
+  plan = floor_plan(seed)
+  alone = code_for(doubled(plan, is_eastward, :left_empty))
+  both = code_for(doubled(plan, is_eastward, if is_mirrored { :mirrored } else { :repeated }))
+  expect both.size - alone.size <= alone.size / 2 + 10
 }
