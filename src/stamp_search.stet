@@ -49,14 +49,13 @@ pub fn propose_stamps(grid: Grid) -> List<Stamp> {
 
   var search = Search.new(grid), proposals = List<Proposal>()
   var sightings = Sightings(search.is_corner.count(is_corner => is_corner) * Style.all.size)
-  for cell, tile in grid.tiles {
+  for cell in 0..grid.tiles.size {
     invariant proposals.size <= cell
     invariant search.coverage_left >= 0
     invariant search.coverage_left + proposals.sum(proposal => proposal.stamp.target.area())
       == max_coverage * grid.extent.area()
     invariant every proposal in proposals { grid.agrees_with(search.images, proposal.stamp) }
 
-    if tile == empty { continue }
     (x, y) = grid.extent.locate(cell)
     patch = patch_around(grid, x, y)
     if search.is_corner[cell] and not search.is_covered[cell] {
@@ -92,10 +91,9 @@ fn patch_around(grid: Grid, x: Side, y: Side) -> Patch {
   patch
 }
 
-// Whether the middle is a part that differs from both the cell to its left and the cell above it.
-fn is_corner(patch: Patch) -> Bool {
-  patch[4] != empty and patch[4] != patch[3] and patch[4] != patch[1]
-}
+// Whether the middle differs from both the cell to its left and the cell above it. An empty cell
+// can be a corner too, since walls that all join up have hardly any others.
+fn is_corner(patch: Patch) -> Bool { patch[4] != patch[3] and patch[4] != patch[1] }
 
 fn fingerprint(patch: Patch) -> u32 {
   var hash: u64 = 0
