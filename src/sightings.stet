@@ -25,11 +25,13 @@ pub fn Sightings.add(edit self, sighting: Sighting) {
   bucket.next = (bucket.next + 1) % bucket_size
 }
 
-// Visits the newest first.
-pub inline fn Sightings.each_of(self, fingerprint: u32, visit: fn(Sighting)) {
-  bucket = @buckets[fingerprint % @buckets.size]
-  for turn in reverse 0..bucket_size {
-    sighting = bucket.slots[(bucket.next + turn) % bucket_size] else break
-    if sighting.fingerprint == fingerprint { visit(sighting) }
+// Visits each fingerprint's sightings in turn, the newest first.
+pub inline fn Sightings.each_of(self, fingerprints: [u32], visit: fn(Sighting)) {
+  for fingerprint in fingerprints {
+    bucket = @buckets[fingerprint % @buckets.size]
+    for turn in reverse 0..bucket_size {
+      sighting = bucket.slots[(bucket.next + turn) % bucket_size] else break
+      if sighting.fingerprint == fingerprint { visit(sighting) }
+    }
   }
 }

@@ -1,13 +1,14 @@
 // Proposes repeats and mirrors for a grid. The encoder decides which of them are worth having.
 //
 // Fills start at corners, so corners are what a stamp can save. At each corner that no stamp covers
-// yet, the search looks up where it has seen the 3 by 3 cells around it, as they are or mirrored.
-// It grows each of those matches as far as it goes, and proposes the one with the most new corners.
+// yet, the search looks up where it has seen the same surroundings, as they are or mirrored. It
+// grows each of those matches as far as it goes, and proposes the one with the most new corners.
 //
 // Every cell of a stamp matches a source that comes earlier in reading order, so any choice among
 // the stamps restores the grid.
 
-import ./geometry { Edge, Extent, Rect, Side }
+import arrays
+import ./geometry { Edge, Extent, Rect, Side, max_side }
 import ./grid { Grid }
 import ./palette { Tile, empty }
 import ./sightings { Sighting, Sightings }
@@ -25,6 +26,15 @@ const comparisons_per_cell = 128
 
 // The 3 by 3 cells around one, in reading order.
 type Patch = [Tile; 9]
+
+// A corner is known by its patch with the line of cells to its east, by its patch with the line to
+// its south, and by its patch alone. Only the latest sightings are kept, and plain rooms all have
+// the same patch, so it takes the lines to find a block that's far back.
+const fingerprints_per_corner = 3
+type Fingerprints = [u32; fingerprints_per_corner]
+
+// A line is this many runs of one tile, so it reaches across a few rooms, whatever their size.
+const runs_per_line = 6
 
 type Proposal { stamp: Stamp, corners: Size, new_corners: Size }
 
@@ -48,7 +58,8 @@ pub fn propose_stamps(grid: Grid) -> List<Stamp> {
   claim result.sum(stamp => stamp.target.area()) <= max_coverage * grid.extent.area()
 
   var search = Search.new(grid), proposals = List<Proposal>()
-  var sightings = Sightings(search.is_corner.count(is_corner => is_corner) * Style.all.size)
+  corners = search.is_corner.count(is_corner => is_corner)
+  var sightings = Sightings(corners * Style.all.size * fingerprints_per_corner)
   for cell in 0..grid.tiles.size {
     invariant proposals.size <= cell
     invariant search.coverage_left >= 0
@@ -59,7 +70,8 @@ pub fn propose_stamps(grid: Grid) -> List<Stamp> {
     (x, y) = grid.extent.locate(cell)
     patch = patch_around(grid, x, y)
     if search.is_corner[cell] and not search.is_covered[cell] {
-      if search.best_match(sightings, fingerprint(patch), x, y) is some(proposal) {
+      wanted = search.fingerprints(patch, :repeat, x, y)
+      if search.best_match(sightings, wanted, x, y) is some(proposal) {
         search.cover(proposal.stamp.target)
         proposals.push(proposal)
       }
@@ -68,8 +80,9 @@ pub fn propose_stamps(grid: Grid) -> List<Stamp> {
     // The newest sighting wins a tie, and that should be the plain repeat.
     for style in reverse Style.all {
       image = search.image(patch, style)
-      if is_corner(image) {
-        sightings.add(Sighting { fingerprint: fingerprint(image), x: u16(x), y: u16(y), style })
+      if not is_corner(image) { continue }
+      for fingerprint in search.fingerprints(image, style, x, y) {
+        sightings.add(Sighting { fingerprint, x: u16(x), y: u16(y), style })
       }
     }
   }
@@ -95,11 +108,7 @@ fn patch_around(grid: Grid, x: Side, y: Side) -> Patch {
 // can be a corner too, since walls that all join up have hardly any others.
 fn is_corner(patch: Patch) -> Bool { patch[4] != patch[3] and patch[4] != patch[1] }
 
-fn fingerprint(patch: Patch) -> u32 {
-  var hash: u64 = 0
-  for tile in patch { hash = (hash +% u64(tile)) *% 0x9e37_79b9_7f4a_7c15 }
-  u32(hash >> 32)
-}
+fn mix(hash: u64, tile: Tile) -> u64 { (hash +% u64(tile)) *% 0x9e37_79b9_7f4a_7c15 }
 
 spec fn Search.is_sound(self) -> Bool {
   @grid.is_sound()
@@ -139,7 +148,46 @@ fn Search.image(self, patch: Patch, style: Style) -> Patch {
   image
 }
 
-fn Search.best_match(edit self, sightings: Sightings, wanted: u32, x: Side, y: Side) -> Proposal? {
+// Returns the fingerprints of the corner that (x, y) would make, if it were stamped in this style.
+fn Search.fingerprints(self, image: Patch, style: Style, x: Side, y: Side) -> Fingerprints {
+  proved require @is_sound()
+
+  claim never panics
+
+  var patch_hash: u64 = 0
+  for tile in image { patch_hash = mix(patch_hash, tile) }
+  east = if style == :left_right_mirror { -1 } else { 1 }
+  south = if style == :top_bottom_mirror { -1 } else { 1 }
+  across = @hash_line(style, distance => (x + east * distance, y))
+  down = @hash_line(style, distance => (x, y + south * distance))
+
+  // The ~ keeps a line to the south from passing for one to the east.
+  arrays.map([patch_hash ^ across, patch_hash ^ ~down, patch_hash], hash => u32(hash >> 32))
+}
+
+// Each corner starts a run, so only a few lines cross any one cell, however long they are.
+inline fn Search.hash_line(self, style: Style, cell_at: fn(Side) -> (Int, Int)) -> u64 {
+  // From a hash of 0, the empty cells that start a line would count for nothing.
+  var hash: u64 = 1, runs = 0, previous: Tile? = none
+  for distance in 0..max_side {
+    (x, y) = cell_at(distance)
+    tile = @grid.tile_at(x, y) else break
+    runs += Int(tile != previous)
+    if runs > runs_per_line { break }
+    hash = mix(hash, @images[tile].under(style))
+    previous = tile
+  }
+
+  hash
+}
+
+fn Search.best_match(
+  edit self,
+  sightings: Sightings,
+  wanted: Fingerprints,
+  x: Side,
+  y: Side,
+) -> Proposal? {
   proved require @is_sound(), x < @grid.extent.width, y < @grid.extent.height
 
   claim never panics
