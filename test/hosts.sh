@@ -24,3 +24,21 @@ status=0
 cut -c 1-40 dist/code.txt | dist/demo paste 2> dist/refusal.txt || status=$?
 test "$status" = 1
 grep -qx 'that code was cut short or mistyped' dist/refusal.txt
+
+# The demo fails, and prints nothing, where it can't give the right answer.
+refuses() {
+  status=0
+  dist/demo "$1" > dist/refused.txt 2> dist/refusal.txt || status=$?
+  test "$status" = 1 && test ! -s dist/refused.txt && test -s dist/refusal.txt
+}
+
+printf 'ab\rcd\r' | refuses copy
+printf 'a\303\251\n' | refuses copy
+refuses copy < hosts
+
+status=0
+dist/demo copy < hosts/c/barracks.txt >&- 2> dist/refusal.txt || status=$?
+test "$status" = 1
+
+# These parts' kinds are the numbers of ".>v<", but they're neither empty cells nor belts.
+echo BP1ebe3C1dh4pebdecaaPvZegc | dist/demo paste | grep -qx '????'
