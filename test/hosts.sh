@@ -42,3 +42,13 @@ test "$status" = 1
 
 # These parts' kinds are the numbers of ".>v<", but they're neither empty cells nor belts.
 echo BP1ebe3C1dh4pebdecaaPvZegc | dist/demo paste | grep -qx '????'
+
+# Whatever byte is in a drawing, it comes back exactly, or else it isn't printable and is refused.
+for byte in $(seq 0 255); do
+  printf "a\\$(printf %03o "$byte")b\n" > dist/drawing.txt
+  if [ "$byte" = 10 ] || { [ "$byte" -ge 32 ] && [ "$byte" -le 126 ]; }; then
+    dist/demo copy < dist/drawing.txt | dist/demo paste | grep -v '^needs ' | diff dist/drawing.txt -
+  else
+    refuses copy < dist/drawing.txt
+  fi
+done
