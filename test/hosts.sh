@@ -47,7 +47,8 @@ echo BP1ebe3C1dh4pebdecaaPvZegc | dist/demo paste | grep -qx '????'
 for byte in $(seq 0 255); do
   printf "a\\$(printf %03o "$byte")b\n" > dist/drawing.txt
   if [ "$byte" = 10 ] || { [ "$byte" -ge 32 ] && [ "$byte" -le 126 ]; }; then
-    dist/demo copy < dist/drawing.txt | dist/demo paste | grep -v '^needs ' | diff dist/drawing.txt -
+    dist/demo copy < dist/drawing.txt | dist/demo paste > dist/pasted.txt
+    grep -v '^needs ' dist/pasted.txt | diff dist/drawing.txt -
   else
     refuses copy < dist/drawing.txt
   fi

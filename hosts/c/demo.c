@@ -1,7 +1,8 @@
 // A stand-in for the game. Its world is a drawing, and its clipboard is standard input.
 //
 // In a drawing, "." is empty, and "^", ">", "v" and "<" are a belt that faces that way. Any other
-// character is a part of its own kind. A line such as "wire 1,2 3,4" joins two cells.
+// printable ASCII character is a part of its own kind. A line such as "wire 1,2 3,4" joins two
+// cells.
 
 #include "blueprint.h"
 
@@ -32,7 +33,8 @@ static blueprint_PartOrNone cell_for(unsigned char symbol) {
 // A pasted code can name any kind, so a game has to be ready for ones that it doesn't know.
 static char symbol_for(blueprint_Part part) {
   if (part.kind == BELT) return arrows[part.facing];
-  return part.kind < 128 && isprint(part.kind) ? part.kind : '?';
+  if (part.kind > 127 || !isprint(part.kind)) return '?';
+  return part.kind == '.' || memchr(arrows, part.kind, sizeof arrows) ? '?' : part.kind;
 }
 
 // The lists' capacities stay 0, which tells the library that their memory is the game's.
@@ -41,9 +43,16 @@ static blueprint_Building read_drawing(void) {
   static blueprint_Wire wires[MAX_WIRES];
   blueprint_Building building = {.cells = {.data = cells}, .wires = {.data = wires}};
 
-  char line[MAX_SIDE + sizeof "\r\n"];
-  while (fgets(line, sizeof line, stdin)) {
-    size_t width = strcspn(line, "\r\n");
+  char *line = NULL;
+  size_t capacity = 0;
+  for (ssize_t size; (size = getline(&line, &capacity, stdin)) > 0;) {
+    size_t width = size;
+    if (line[width - 1] == '\n') width--;
+    if (width > 0 && line[width - 1] == '\r') width--;
+    for (size_t x = 0; x < width; x++) {
+      if (!isprint((unsigned char)line[x])) quit("a drawing can only have printable ASCII");
+    }
+
     blueprint_Wire wire;
     char extra;
     if (sscanf(line, "wire %3hu,%3hu %3hu,%3hu %c", &wire.from.x, &wire.from.y, &wire.to.x,
@@ -59,6 +68,8 @@ static blueprint_Building read_drawing(void) {
     }
   }
 
+  if (!feof(stdin)) quit("couldn't read the drawing");
+  free(line);
   return building;
 }
 
@@ -91,6 +102,7 @@ static void paste(void) {
   // There's one byte more than the limit allows, so a longer paste is refused and not cut short.
   static uint8_t clipboard[MAX_WORK + 1];
   blueprint_Bytes pasted = {clipboard, fread(clipboard, 1, sizeof clipboard, stdin)};
+  if (ferror(stdin)) quit("couldn't read the code");
 
   blueprint_DecodedOrRefusal decoded = blueprint_decode(pasted, &limits);
   if (decoded.kind != blueprint_DecodedOrRefusal_ok) {
@@ -116,4 +128,6 @@ int main(int argc, char **argv) {
   } else {
     quit("usage: demo copy < DRAWING, or demo paste < CODE");
   }
+
+  if (fflush(stdout) != 0 || ferror(stdout)) quit("couldn't write the answer");
 }
