@@ -174,6 +174,33 @@ static void test_game_survives_lack_of_memory(void) {
   blueprint_drop_Text(&code);
 }
 
+static uint32_t scramble(uint32_t a, uint32_t b) {
+  uint64_t bits = ((uint64_t)a << 32 | b) * 0x9e3779b97f4a7c15;
+  return (bits ^ bits >> 29) * 0xbf58476d1ce4e5b9 >> 32;
+}
+
+// A town of 8 by 8 rooms can always be written with a letter for each cell of each design, and a
+// repeat of at most 8 characters for each room.
+static void check_town_uses_repeats(int side, int designs) {
+  size_t area = (size_t)side * side;
+  blueprint_PartOrNone *cells = malloc(area * sizeof *cells);
+  CHECK(cells);
+  for (size_t i = 0; i < area; i++) {
+    int x = i % side, y = i / side;
+    uint32_t roll = scramble(scramble(x / 8, y / 8) % designs, y % 8 * 8 + x % 8) % 40;
+    cells[i] = part(x % 8 == 0 || y % 8 == 0 ? 0 : roll < 8 ? 2 + roll : 1, blueprint_Facing_north);
+  }
+
+  blueprint_Text code =
+      round_trip(&(blueprint_Building){.width = side, .height = side, .cells = {cells, area, 0}});
+  printf("A town of side %d with %d designs takes %zu characters.\n", side, designs, code.size);
+  CHECK(code.size <= 64 * designs + 8 * (area / 64));
+  blueprint_drop_Text(&code);
+  free(cells);
+}
+
+static void test_large_town_keeps_its_repeats(void) { check_town_uses_repeats(320, 5); }
+
 static void *run_small_building(void *unused) {
   test_small_building();
   return unused;
@@ -208,5 +235,6 @@ int main(void) {
   RUN(test_game_survives_bad_refusal);
   RUN(test_game_survives_lack_of_memory);
   RUN(test_thread_with_small_stack);
+  RUN(test_large_town_keeps_its_repeats);
   puts("The C tests passed.");
 }
