@@ -199,7 +199,11 @@ static void check_town_uses_repeats(int side, int designs) {
   free(cells);
 }
 
-static void test_large_town_keeps_its_repeats(void) { check_town_uses_repeats(320, 5); }
+static void test_large_towns_keep_their_repeats(void) {
+  for (int side = 128; side <= 320; side += 64) {
+    for (int designs = 5; designs <= 45; designs *= 3) check_town_uses_repeats(side, designs);
+  }
+}
 
 static void *run_small_building(void *unused) {
   test_small_building();
@@ -235,6 +239,6 @@ int main(void) {
   RUN(test_game_survives_bad_refusal);
   RUN(test_game_survives_lack_of_memory);
   RUN(test_thread_with_small_stack);
-  RUN(test_large_town_keeps_its_repeats);
+  RUN(test_large_towns_keep_their_repeats);
   puts("The C tests passed.");
 }
