@@ -22,6 +22,10 @@ const effort_per_round = 1 << 27
 const effort_per_character = 32
 const min_trials = 8
 
+// A round may take this much if the code would be notably longer with fewer stamps. Dropping those
+// may not even save time, since the longer code makes every trial costlier.
+const max_effort_per_round = 4 * effort_per_round
+
 // What a building's code has to say, whichever stamps it uses.
 type Draft { grid: Grid, wiring: List<Link> }
 
@@ -127,11 +131,19 @@ fn Draft.affordable(self, stamps: [Stamp]) -> [Stamp] {
   claim terminates
   claim result.is_prefix_of(stamps)
 
-  var count = min(stamps.size, max(min_trials, effort_per_round / (@grid.tiles.size + 1)))
+  var count = min(stamps.size, max(min_trials, max_effort_per_round / (@grid.tiles.size + 1)))
   while count > min_trials {
-    effort = @grid.tiles.size + effort_per_character * @measure(in_reading_order(stamps[..count]))
+    size = @measure(in_reading_order(stamps[..count]))
+    effort = @grid.tiles.size + effort_per_character * size
     if count <= effort_per_round / effort { break }
-    count = max(min_trials, count * 3 / 4)
+
+    fewer = max(min_trials, count * 3 / 4)
+    if count <= max_effort_per_round / effort
+        and @measure(in_reading_order(stamps[..fewer])) > size + size / 16 {
+      break
+    }
+
+    count = fewer
   }
 
   stamps[..count]
