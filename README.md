@@ -83,9 +83,9 @@ if (blueprint_TRY(NULL, code = blueprint_encode(&building)) != blueprint_RETURNE
 A bad argument leaks nothing. For a lack of memory to leak nothing either, pass a zeroed
 `blueprint_Heap` in place of `NULL`, and free the result inside a `blueprint_TRY` with that heap.
 
-A 64 by 64 town of five room designs takes 362 characters, 5 ms to encode and 0.1 ms to decode. At
-256 by 256 it's 3,107 characters, 160 ms and 0.6 ms. A random maze of that size takes over a second
-to encode, so encode large selections away from the frame loop. hosts/c/bench.c measures these.
+A 64 by 64 town of five room designs takes 361 characters, 5 ms to encode and 0.1 ms to decode. At
+256 by 256 it's 2,684 characters, 200 ms and 0.8 ms. A random maze can take seconds to encode, even
+at 128 by 128, so encode large selections away from the frame loop. hosts/c/bench.c measures these.
 FORMAT.md describes the code itself.
 
 ## How sure is it?
@@ -97,9 +97,9 @@ values, and that memory and stack don't run out.
   wire lacks a part at one end, and then it names a real flaw.
 - The code has only letters and digits. Decoding it gives back every part, direction and wire, with
   the wires in the same order, under any limits that allow its cells and the work given above.
-- The code would be longer without any one of its repeats or mirrors of cells, or without them all,
-  once the encoder had found rectangles for the cells that they leave. It would also be longer with
-  any one repeat of wires spelled out. It needn't be the shortest possible.
+- The code would be longer if the encoder drew any one of its repeats or mirrors with rectangles, or
+  drew them all that way. It would also be longer with any one repeat of wires spelled out. That's
+  with the rectangles that this encoder picks, and a better choice of them may beat the code.
 
 **Proved of decoding,** for any pasted bytes and any limits:
 - It ends, and doesn't abort.
@@ -113,13 +113,14 @@ values, and that memory and stack don't run out.
 of the six, and that there are fewer than 2^32 wires. Otherwise the call aborts.
 
 **Only tested:**
-- That the encoder finds the rectangles, repeats and mirrors that you'd expect. Its speed is only
-  measured.
+- That the encoder finds the rectangles, repeats and mirrors that you'd expect, such as the copied
+  half of a random floor plan, or the rooms of a town. It can miss some. Its speed is only measured.
 - That a code with a changed, missing, doubled or swapped character, or one that's cut short, is
   refused. The checksum is a CRC-32, which catches accidents and not forgery.
 - That codes mean what FORMAT.md says, against a second, plain decoder in the tests.
 - That a code over a limit takes time and memory only in proportion to its length, and any other
-  in proportion to its work. hosts/c/costs.c holds hostile codes to 100 bytes a unit plus 8 KB, and
-  to a loose 1,000 ns a unit plus 20 ms.
+  in proportion to its work. hosts/c/costs.c holds hostile codes of many lengths to 100 bytes a unit
+  plus 8 KB, and to a loose 1,000 ns a unit plus 20 ms.
+- That both calls work on a thread with 64 KB of stack.
 - That calls from C leak nothing, and that `blueprint_TRY` lets a game survive a bad facing, a bad
   refusal or a lack of memory.
