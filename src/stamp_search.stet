@@ -7,7 +7,6 @@
 // Every cell of a stamp matches a source that comes earlier in reading order, so any choice among
 // the stamps restores the grid.
 
-import arrays
 import ./geometry { Edge, Extent, Rect, Side, max_side }
 import ./grid { Grid }
 import ./palette { Tile, empty }
@@ -109,6 +108,7 @@ fn patch_around(grid: Grid, x: Side, y: Side) -> Patch {
 fn is_corner(patch: Patch) -> Bool { patch[4] != patch[3] and patch[4] != patch[1] }
 
 fn mix(hash: u64, tile: Tile) -> u64 { (hash +% u64(tile)) *% 0x9e37_79b9_7f4a_7c15 }
+fn top_half(hash: u64) -> u32 { u32(hash >> 32) }
 
 spec fn Search.is_sound(self) -> Bool {
   @grid.is_sound()
@@ -162,7 +162,7 @@ fn Search.fingerprints(self, image: Patch, style: Style, x: Side, y: Side) -> Fi
   down = @hash_line(style, distance => (x, y + south * distance))
 
   // The ~ keeps a line to the south from passing for one to the east.
-  arrays.map([patch_hash ^ across, patch_hash ^ ~down, patch_hash], hash => u32(hash >> 32))
+  [top_half(patch_hash ^ across), top_half(patch_hash ^ ~down), top_half(patch_hash)]
 }
 
 // Each corner starts a run, so only a few lines cross any one cell, however long they are.
