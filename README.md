@@ -69,6 +69,9 @@ int main(void) {
   110 ns for each unit of work, and under 100 bytes a unit plus 8 KB. For a code that's over a
   limit, only the bytes pasted count toward those costs.
 - **A pasted code can name any kind of part,** so check the parts list before you build.
+- **Give one fixed facing to parts that don't turn,** such as floors and walls. A mirror turns any
+  kind that the building has facing both ways. So one floor tile that faces south, among floors that
+  face north, spoils a top-to-bottom mirror, and can double the code.
 - **A part whose facing is above 3 aborts the game** in `blueprint_encode`, so wrap a facing when
   you turn it. So does passing `blueprint_explain` a number that isn't a refusal, and so does
   running out of memory.
