@@ -57,3 +57,16 @@ Each entry in the list is one of these:
 - One wire: its offset as a signed number plus 1, and then its span.
 - A repeat: 0, a `distance` and a `count`. That's `count` more wires, each with the offset and the
   span of the wire that's `distance` before it.
+
+## Pieces
+A code that's too long for one message is sent as a set of pieces. A piece has only letters and
+digits, and is 32 characters longer than the stretch of the code that it carries.
+
+| Characters | What they are |
+|-|-|
+| 3 | `BP0`. No code will ever have the version 0. |
+| 11 | The code's *fingerprint*: the first 11 bytes of its SHA-256, each modulo 52, as letters. |
+| 6 | How many pieces the set has, in base 52, lowest letter first. |
+| 6 | This piece's number, written the same way. It's from 1 to that count. |
+| any | The stretch of the code. |
+| 6 | The checksum of all that comes before it in the piece. |

@@ -1,6 +1,7 @@
 import ./src/building { Part, Wire }
 import ./src/envelope
 import ./src/numerals { zigzag }
+import ./src/pieces { Piece, SetId }
 import /tests/forge { forge }
 import /tests/sketch { sketch, wire }
 import /tests/towns { town }
@@ -170,4 +171,14 @@ test "a code that's cut short is refused even if its checksum happens to fit" (s
   for end in 0..body.size {
     expect decode(envelope.seal(body[..end]), roomy) fails :malformed
   }
+}
+
+test "a piece is refused as a piece, and only if it's intact" {
+  set = SetId { fingerprint: pieces.fingerprint("BP1"), count: 2 }
+  piece = pieces.write(Piece { set, number: 1, text: "BP".bytes })
+  expect decode(piece, roomy) fails :only_a_piece
+  expect decode(concat([" ", piece, "\n"]), roomy) fails :only_a_piece
+  expect decode(piece[..piece.size - 1], roomy) fails :damaged
+  expect decode(piece, Limits { ..roomy, max_work: piece.size - 1 }) fails :too_much_work
+  expect decode(concat(["BP0", envelope.checksum("BP0")]), roomy) fails :unknown_version
 }

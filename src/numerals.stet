@@ -71,6 +71,8 @@ pub spec fn is_alphanumeric(text: [u8]) -> Bool {
   every byte in text { byte is 'a'..='z' | 'A'..='Z' | '0'..='9' }
 }
 
+pub fn is_letter_or_digit(byte: u8) -> Bool { byte.is_letter() or byte.is_digit() }
+
 pub fn write(edit out: List<u8>, number: Number) {
   claim out == old out + numeral(number)
   claim out.size <= old out.size + 12 by { digits_grow(number / letter_count, 99_999_999_999) }
@@ -92,6 +94,31 @@ fn write_digits(edit out: List<u8>, number: Number) {
     out.insert(start, u8('0' + rest % 10))
     rest /= 10
   }
+}
+
+pub const max_six_letters = letter_count.pow(6) - 1
+
+// Where a number needs a fixed width, it's written in base 52, lowest letter first.
+pub fn six_letters(number: Int) -> [u8; 6] {
+  require 0 <= number <= max_six_letters
+
+  claim is_alphanumeric(result)
+
+  var letters = [u8(0); 6], rest = number
+  for edit place in letters {
+    place = letter(rest % letter_count)
+    rest /= letter_count
+  }
+
+  letters
+}
+
+pub fn read_six_letters(letters: [u8]) -> Int? {
+  require letters.size == 6
+
+  var number = 0
+  for byte in reverse letters { number = number * letter_count + (try letter_value(byte)) }
+  number
 }
 
 // Numbers 0, -1, 1, -2, 2… as 0, 1, 2, 3, 4…, so that a small step either way is short.

@@ -144,8 +144,15 @@ static void test_empty_cell_may_hold_any_facing(void) {
   blueprint_drop_Text(&code);
 }
 
+static void test_refusals_keep_their_numbers(void) {
+  CHECK(blueprint_Refusal_not_a_code == 0 && blueprint_Refusal_unknown_version == 1);
+  CHECK(blueprint_Refusal_damaged == 2 && blueprint_Refusal_malformed == 3);
+  CHECK(blueprint_Refusal_too_many_cells == 4 && blueprint_Refusal_too_much_work == 5);
+  CHECK(blueprint_Refusal_only_a_piece == 6);
+}
+
 static void test_game_survives_bad_refusal(void) {
-  CHECK(blueprint_TRY(NULL, blueprint_explain(blueprint_Refusal_too_much_work + 1)) ==
+  CHECK(blueprint_TRY(NULL, blueprint_explain(blueprint_Refusal_only_a_piece + 1)) ==
         blueprint_PANICKED);
 }
 
@@ -236,6 +243,7 @@ int main(void) {
   RUN(test_bad_facing_aborts);
   RUN(test_game_survives_every_bad_facing);
   RUN(test_empty_cell_may_hold_any_facing);
+  RUN(test_refusals_keep_their_numbers);
   RUN(test_game_survives_bad_refusal);
   RUN(test_game_survives_lack_of_memory);
   RUN(test_thread_with_small_stack);
