@@ -70,3 +70,7 @@ digits, and is 32 characters longer than the stretch of the code that it carries
 | 6 | This piece's number, written the same way. It's from 1 to that count. |
 | any | The stretch of the code. |
 | 6 | The checksum of all that comes before it in the piece. |
+
+A code of L characters, for messages of up to `limit`, has L / (limit - 32) pieces. Each carries the
+next L / count characters, and the last carries what's left. Both divisions round up. So the cuts
+depend only on the code and the count, and pieces with the same fingerprint and count are one *set*.

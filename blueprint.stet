@@ -5,12 +5,15 @@ import ./src/encoder
 import ./src/format
 import ./src/grid { Grid }
 import ./src/numerals { is_alphanumeric }
-import ./src/pieces
+import ./src/pieces { Count }
 import ./src/plan { Plan }
 import ./src/refusal { Refusal }
 import ./src/savings { needs_its_runs, needs_its_stamps }
 import ./src/spelling { code_size }
 import ./src/wiring { max_wires, unroll }
+import ./src/words
+
+const lowest_limit = 64
 
 pub data Limits {
   // The most cells that the grid may have, counting empty ones.
@@ -108,6 +111,22 @@ export fn decode(pasted: [u8], limits: Limits) -> Decoded fails Refusal {
   building = admit(pasted, limits).expand()
   parts = parts_list(building.cells)
   Decoded { building, parts }
+}
+
+// Returns the messages to send for a code, where `limit` is the most characters that one may have.
+// A code that fits is one message, and any other is cut into pieces.
+export fn split(code: [u8], limit: Int) -> List<Text> fails Refusal {
+  if limit < lowest_limit { fail :limit_too_low }
+  word = words.classify(code.trim()) else fail :not_a_code
+  whole = match word {
+    :code(text) => text
+    :piece(_) => fail :only_a_piece
+    :damaged => fail :damaged
+  }
+
+  if whole.size <= limit { return [whole] }
+  count = Count.of(whole.size.ceil_div(limit - pieces.overhead)) else fail :too_much_work
+  pieces.cut(whole, count)
 }
 
 // Returns words to show the player. They needn't be freed.

@@ -39,6 +39,19 @@ pub fn write(piece: Piece) -> List<u8> {
   word
 }
 
+// Cuts a code into stretches of much the same length, and returns each as a piece.
+pub fn cut(code: [u8], count: Count) -> List<Text> {
+  set = SetId { fingerprint: fingerprint(code), count }
+  step = code.size.ceil_div(count)
+  var messages = List<Text>()
+  for number in 1..=count {
+    text = code[(number - 1) * step..min(number * step, code.size)]
+    messages.push(write(Piece { set, number, text }).into_text() else panic("a piece is ASCII"))
+  }
+
+  messages
+}
+
 // Returns none for anything but an intact piece.
 pub fn read(word: [u8]) -> Piece? {
   if word.size < overhead or not word.starts_with(header) { return none }

@@ -1,0 +1,21 @@
+// Codes and pieces for the tests of splitting and gathering.
+
+import /blueprint { encode }
+import /src/building { Building, Part }
+import /src/envelope
+
+pub const barracks =
+  "BP1Phn2KF2h1NaaaaldJBdrqvhb3xcjqtfirl1gcftcg3lcezd1Tkvn1kch2jcocb1kcb2ji1Hm3occ"
+    + "cplfjaXuhPad3X4M4N6Bb6dbEjFyg"
+
+// A grid with nothing to repeat, so that its code is long.
+pub fn factory() -> Building {
+  cells =
+    List<Part?>.filled_by(64 * 64, n => Part { kind: u32(n * n * n % 4099 % 40), facing: :north })
+  Building { width: 64, height: 64, cells }
+}
+
+pub fn factory_code() -> Text { encode(factory()) }
+
+// Any text, with a right check after it.
+pub fn checked(text: Str) -> Text { text + envelope.checksum(text).utf8_lossy() }
