@@ -2,6 +2,7 @@
 
 import ./src/building { Building, PartCount, is_parts_list, parts_list }
 import ./src/encoder
+import ./src/entries { Entry }
 import ./src/format
 import ./src/grid { Grid }
 import ./src/numerals { is_alphanumeric }
@@ -40,6 +41,13 @@ pub data Decoded {
   building: Building,
   // How many parts there are of each kind, from the lowest kind to the highest.
   parts: List<PartCount>,
+}
+
+pub data Gathered {
+  // These are in order of their first intact words, and no code is listed twice.
+  entries: List<Entry>,
+  // How many words began like a code, but failed their checks.
+  damaged_words: Int,
 }
 
 // Why a building can't be encoded.
@@ -127,6 +135,14 @@ export fn split(code: [u8], limit: Int) -> List<Text> fails Refusal {
   if whole.size <= limit { return [whole] }
   count = Count.of(whole.size.ceil_div(limit - pieces.overhead)) else fail :too_much_work
   pieces.cut(whole, count)
+}
+
+// Lists the codes in a pasted chat, which may be any bytes at all. It builds no grid, so decode the
+// one that the player picks.
+export fn gather(pasted: [u8], max_work: Int) -> Gathered fails Refusal {
+  if pasted.size > max_work { fail :too_much_work }
+  found = words.find(pasted)
+  Gathered { entries: entries.list(found), damaged_words: found.count(word => word is :damaged) }
 }
 
 // Returns words to show the player. They needn't be freed.

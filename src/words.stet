@@ -1,4 +1,4 @@
-// Tells what a word of a chat is.
+// Finds the words of a chat that are meant as codes or pieces, and tells which each one is.
 
 import ./envelope { prefix }
 import ./numerals { is_letter_or_digit }
@@ -6,6 +6,11 @@ import ./pieces { Piece }
 
 // A code here is intact, but may be of any version, and needn't describe a building.
 pub type Word = code(Str) | piece(Piece) | damaged
+
+// A word is a longest run of ASCII letters and digits.
+pub fn find(chat: [u8]) -> List<Word> {
+  chat.split_where(byte => not is_letter_or_digit(byte)).filter_map(word => classify(word))
+}
 
 // Returns none for ordinary talk.
 pub fn classify(word: [u8]) -> Word? {
