@@ -137,8 +137,8 @@ export fn split(code: [u8], limit: Int) -> List<Text> fails Refusal {
   pieces.cut(whole, count)
 }
 
-// Lists the codes in a pasted chat, which may be any bytes at all. It builds no grid, so decode the
-// one that the player picks.
+// Lists the codes and the sets of pieces in a pasted chat, which may be any bytes at all. It builds
+// no grid, so decode the code that the player picks.
 export fn gather(pasted: [u8], max_work: Int) -> Gathered fails Refusal {
   if pasted.size > max_work { fail :too_much_work }
   found = words.find(pasted)

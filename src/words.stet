@@ -7,6 +7,10 @@ import ./pieces { Piece }
 // A code here is intact, but may be of any version, and needn't describe a building.
 pub type Word = code(Str) | piece(Piece) | damaged
 
+pub fn Word.as_piece(self) -> Piece? {
+  if self is :piece(piece) { piece } else { none }
+}
+
 // A word is a longest run of ASCII letters and digits.
 pub fn find(chat: [u8]) -> List<Word> {
   chat.split_where(byte => not is_letter_or_digit(byte)).filter_map(word => classify(word))
