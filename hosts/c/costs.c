@@ -1,5 +1,6 @@
 // Pastes hostile codes, and checks what each one costs the game. A code that's refused before its
 // grid is built may cost only in proportion to its length, and any other in proportion to its work.
+// A hostile chat may cost only in proportion to its length.
 
 #include "checks.h"
 
@@ -10,6 +11,7 @@
 enum { BASE_BYTES = 8192, BYTES_PER_UNIT = 100, BASE_NS = 20000000, NS_PER_UNIT = 1000 };
 
 enum { VAST = UINT16_MAX, SIDE = 513, AREA = SIDE * SIDE, MANY = (1 << 18) + 1, COATS = 100 };
+enum { MEGABYTE = 1 << 20 };
 
 static const char letters[] = "abcdefghijklmnopqrstuvwxyzABCDEFGHIJKLMNOPQRSTUVWXYZ";
 
@@ -47,16 +49,8 @@ static blueprint_Bytes seal(void) {
 
 enum { ACCEPTED = -1 };
 
-// Returns the refusal, or ACCEPTED, having checked that the call cost no more than these units.
-static int decode_within(const char *name, blueprint_Bytes pasted, blueprint_Limits limits,
-                         size_t units) {
-  peak_bytes = 0;
-  clock_t started = clock();
-  blueprint_DecodedOrRefusal decoded = blueprint_decode(pasted, &limits);
-  double ns = 1e9 * (clock() - started) / CLOCKS_PER_SEC;
-  bool is_accepted = decoded.kind == blueprint_DecodedOrRefusal_ok;
-  if (is_accepted) blueprint_drop_Decoded(&decoded.ok);
-
+// Checks that a call, whose result has been freed, cost no more than these units.
+static void check_cost(const char *name, bool is_accepted, size_t units, double ns) {
   bool is_small = peak_bytes <= BASE_BYTES + BYTES_PER_UNIT * units;
   bool is_quick = ns <= BASE_NS + NS_PER_UNIT * (double)units;
   if (units >= MANY || !is_small || !is_quick) {
@@ -67,6 +61,18 @@ static int decode_within(const char *name, blueprint_Bytes pasted, blueprint_Lim
   CHECK(bytes_held == 0);
   CHECK(is_small);
   CHECK(is_quick);
+}
+
+// Returns the refusal, or ACCEPTED, having checked that the call cost no more than these units.
+static int decode_within(const char *name, blueprint_Bytes pasted, blueprint_Limits limits,
+                         size_t units) {
+  peak_bytes = 0;
+  clock_t started = clock();
+  blueprint_DecodedOrRefusal decoded = blueprint_decode(pasted, &limits);
+  double ns = 1e9 * (clock() - started) / CLOCKS_PER_SEC;
+  bool is_accepted = decoded.kind == blueprint_DecodedOrRefusal_ok;
+  if (is_accepted) blueprint_drop_Decoded(&decoded.ok);
+  check_cost(name, is_accepted, units, ns);
   return is_accepted ? ACCEPTED : decoded.failed;
 }
 
@@ -198,11 +204,106 @@ static void test_lists_of_all_lengths(void) {
   }
 }
 
+// The chat that's being forged.
+static uint8_t chat[1 << 22];
+static size_t chat_size;
+
+static void post(blueprint_Bytes word) {
+  CHECK(chat_size + word.size < sizeof chat);
+  memcpy(chat + chat_size, word.data, word.size);
+  chat_size += word.size;
+  chat[chat_size++] = ' ';
+}
+
+static void write_letters(int count, int64_t number) {
+  for (int i = 0; i < count; i++, number /= 52) code[code_size++] = letters[number % 52];
+}
+
+// Posts a piece that carries nothing, which is the shortest kind.
+static void post_piece(int64_t fingerprint, int64_t count, int64_t number) {
+  code[2] = '0';
+  write_letters(11, fingerprint);
+  write_letters(6, count);
+  write_letters(6, number);
+  post(seal());
+  code[2] = '1';
+}
+
+// Gathers the chat under a limit that's just too low, and then one that's just enough. It should
+// give this many entries, all of one kind. The next word that's posted starts a new chat.
+static void check_chat(const char *name, size_t entries, int kind) {
+  blueprint_Bytes pasted = {chat, chat_size};
+  chat_size = 0;
+  peak_bytes = 0;
+  blueprint_GatheredOrRefusal gathered = blueprint_gather(pasted, pasted.size - 1);
+  CHECK(gathered.kind == blueprint_GatheredOrRefusal_failed);
+  CHECK(gathered.failed == blueprint_Refusal_too_much_work && peak_bytes == 0);
+
+  clock_t started = clock();
+  gathered = blueprint_gather(pasted, pasted.size);
+  double ns = 1e9 * (clock() - started) / CLOCKS_PER_SEC;
+  CHECK(gathered.kind == blueprint_GatheredOrRefusal_ok && gathered.ok.entries.size == entries);
+  for (size_t i = 0; i < entries; i++) CHECK(gathered.ok.entries.data[i].kind == kind);
+  blueprint_drop_Gathered(&gathered.ok);
+  check_cost(name, true, pasted.size, ns);
+  CHECK(pasted.size > MEGABYTE || ns < 1e9);
+}
+
+static void test_chats_of_words(int64_t size) {
+  memset(chat, ' ', chat_size = size);
+  check_chat("only spaces", 0, blueprint_Entry_code);
+
+  for (int64_t i = 0; i < size / 4; i++) post((blueprint_Bytes){(const uint8_t *)"BP1", 3});
+  check_chat("damaged words", 0, blueprint_Entry_code);
+
+  for (int64_t i = 0; i < size / 14; i++) {
+    write_letters(4, i);
+    post(seal());
+  }
+  check_chat("tiny codes", size / 14, blueprint_Entry_code);
+}
+
+static void test_chats_of_pieces(int64_t count) {
+  int64_t most = INT64_C(52) * 52 * 52 * 52 * 52 * 52 - 1;
+  for (int64_t i = 0; i < count; i++) post_piece(i, most, 1);
+  check_chat("vast sets", count, blueprint_Entry_unfinished);
+
+  for (int64_t i = 0; i < count; i++) post_piece(i, 1, 1);
+  check_chat("spoiled sets", count, blueprint_Entry_spoiled);
+
+  for (int64_t i = 0; i < count; i++) post_piece(0, most, 2 + 2 * (i * 100003 % count));
+  check_chat("many gaps", 1, blueprint_Entry_unfinished);
+
+  for (int64_t i = 0; i < count; i++) post_piece(0, 2, 1);
+  check_chat("one piece", 1, blueprint_Entry_unfinished);
+}
+
+static void test_long_code_in_short_pieces(int64_t size) {
+  REPEAT(size, 1);
+  blueprint_TextListOrRefusal messages = blueprint_split(seal(), 64);
+  CHECK(messages.kind == blueprint_TextListOrRefusal_ok);
+  for (size_t i = messages.ok.size; i-- > 0;) {
+    post((blueprint_Bytes){(const uint8_t *)messages.ok.data[i].data, messages.ok.data[i].size});
+  }
+
+  blueprint_drop_TextList(&messages.ok);
+  check_chat("short pieces", 1, blueprint_Entry_code);
+}
+
+static void test_chats_of_all_lengths(void) {
+  for (int64_t size = MEGABYTE; size >= 33; size -= 1 + size / (size > 50000 ? 2 : 64)) {
+    test_chats_of_words(size);
+    test_chats_of_pieces(size / 33);
+    test_long_code_in_short_pieces(size);
+  }
+}
+
 int main(void) {
   blueprint_use_allocator(&counting_allocator);
   test_short_codes_for_vast_buildings();
   test_lists_of_all_lengths();
   test_fills_that_just_outgrow_their_list();
   test_short_codes_with_much_work();
+  test_chats_of_all_lengths();
   puts("The costs are within their bounds.");
 }

@@ -77,10 +77,56 @@ static void test_small_building(void) {
   CHECK(flawed.failed.kind == blueprint_Flaw_loose_wire && flawed.failed.loose_wire == 1);
 }
 
+static const char barracks[] = "BP1Phn2KF2h1NaaaaldJBdrqvhb3xcjqtfirl1gcftcg3lcezd1Tkvn1kch2jcocb1kc"
+                               "b2ji1Hm3occcplfjaXuhPad3X4M4N6Bb6dbEjFyg";
+
+// A chat with the barracks' four pieces from last to first, a damaged word, and piece 2 of 2.
+static blueprint_Bytes sample_chat(void) {
+  static char chat[512];
+  blueprint_TextListOrRefusal four = blueprint_split(literal(barracks), 64);
+  blueprint_TextListOrRefusal two = blueprint_split(literal(barracks), 107);
+  CHECK(four.kind == blueprint_TextListOrRefusal_ok && four.ok.size == 4);
+  CHECK(two.kind == blueprint_TextListOrRefusal_ok && two.ok.size == 2);
+  CHECK(refusal(bytes_of(two.ok.data[0]), no_limits) == blueprint_Refusal_only_a_piece);
+
+  char *end = chat;
+  for (int i = 3; i >= 0; i--) {
+    end += sprintf(end, "%.*s\xff", (int)four.ok.data[i].size, four.ok.data[i].data);
+  }
+
+  sprintf(end, "BP1 `%.*s`", (int)two.ok.data[1].size, two.ok.data[1].data);
+  blueprint_drop_TextList(&four.ok);
+  blueprint_drop_TextList(&two.ok);
+  return literal(chat);
+}
+
+static void test_splitting_and_gathering(void) {
+  blueprint_GatheredOrRefusal gathered = blueprint_gather(sample_chat(), INT64_MAX);
+  CHECK(gathered.kind == blueprint_GatheredOrRefusal_ok);
+  CHECK(gathered.ok.entries.size == 2 && gathered.ok.damaged_words == 1);
+
+  blueprint_Entry whole = gathered.ok.entries.data[0], half = gathered.ok.entries.data[1];
+  CHECK(whole.kind == blueprint_Entry_code && whole.code.size == strlen(barracks));
+  CHECK(memcmp(whole.code.data, barracks, whole.code.size) == 0);
+  CHECK(half.kind == blueprint_Entry_unfinished && half.unfinished.count == 2);
+  CHECK(half.unfinished.missing.size == 1);
+  CHECK(half.unfinished.missing.data[0].first == 1 && half.unfinished.missing.data[0].last == 1);
+  blueprint_drop_Gathered(&gathered.ok);
+
+  blueprint_TextListOrRefusal messages = blueprint_split(literal(barracks), 63);
+  CHECK(messages.kind == blueprint_TextListOrRefusal_failed);
+  CHECK(messages.failed == blueprint_Refusal_limit_too_low);
+}
+
 static void test_null_lists(void) {
   blueprint_Text code = round_trip(&(blueprint_Building){0});
   blueprint_drop_Text(&code);
   CHECK(refusal((blueprint_Bytes){NULL, 0}, no_limits) == blueprint_Refusal_not_a_code);
+  CHECK(blueprint_split((blueprint_Bytes){NULL, 0}, 64).kind == blueprint_TextListOrRefusal_failed);
+
+  blueprint_GatheredOrRefusal gathered = blueprint_gather((blueprint_Bytes){NULL, 0}, 0);
+  CHECK(gathered.kind == blueprint_GatheredOrRefusal_ok && gathered.ok.entries.size == 0);
+  blueprint_drop_Gathered(&gathered.ok);
 }
 
 static void test_clipboard_that_is_not_utf8(void) {
@@ -127,6 +173,22 @@ static blueprint_TryStatus try_decode(blueprint_Heap *heap, blueprint_Bytes past
   return blueprint_TRY(heap, blueprint_drop_Decoded(&decoded.ok));
 }
 
+static blueprint_TryStatus try_split(blueprint_Heap *heap, blueprint_Bytes code) {
+  static blueprint_TextListOrRefusal messages;
+  blueprint_TryStatus status = blueprint_TRY(heap, messages = blueprint_split(code, 64));
+  if (status != blueprint_RETURNED) return status;
+  CHECK(messages.kind == blueprint_TextListOrRefusal_ok);
+  return blueprint_TRY(heap, blueprint_drop_TextList(&messages.ok));
+}
+
+static blueprint_TryStatus try_gather(blueprint_Heap *heap, blueprint_Bytes pasted) {
+  static blueprint_GatheredOrRefusal gathered;
+  blueprint_TryStatus status = blueprint_TRY(heap, gathered = blueprint_gather(pasted, INT64_MAX));
+  if (status != blueprint_RETURNED) return status;
+  CHECK(gathered.kind == blueprint_GatheredOrRefusal_ok);
+  return blueprint_TRY(heap, blueprint_drop_Gathered(&gathered.ok));
+}
+
 static void test_game_survives_every_bad_facing(void) {
   for (int facing = 0; facing <= UINT8_MAX; facing++) {
     blueprint_Building building = one_part(facing);
@@ -166,12 +228,16 @@ static void test_game_survives_lack_of_memory(void) {
       .width = 16, .height = 4, .cells = {cells, 64, 0}, .wires = {wires, 16, 0}};
   blueprint_Text code = round_trip(&building);
   size_t held_for_code = bytes_held;
+  blueprint_Bytes chat = sample_chat();
 
-  for (int is_decoding = 0; is_decoding <= 1; is_decoding++) {
+  enum { ENCODE, DECODE, SPLIT, GATHER };
+  for (int call = ENCODE; call <= GATHER; call++) {
     for (size_t limit = 1;; limit += 64) {
       blueprint_Heap heap = {.limit = limit};
-      blueprint_TryStatus status =
-          is_decoding ? try_decode(&heap, bytes_of(code)) : try_encode(&heap, &building);
+      blueprint_TryStatus status = call == ENCODE   ? try_encode(&heap, &building)
+                                   : call == DECODE ? try_decode(&heap, bytes_of(code))
+                                   : call == SPLIT  ? try_split(&heap, literal(barracks))
+                                                    : try_gather(&heap, chat);
       CHECK(heap.size == 0 && bytes_held == held_for_code);
       if (limit > 1 && status == blueprint_RETURNED) break;
       CHECK(status == blueprint_OUT_OF_MEMORY && limit < 1 << 20);
@@ -212,8 +278,9 @@ static void test_large_towns_keep_their_repeats(void) {
   }
 }
 
-static void *run_small_building(void *unused) {
+static void *run_each_call(void *unused) {
   test_small_building();
+  test_splitting_and_gathering();
   return unused;
 }
 
@@ -223,7 +290,7 @@ static void test_thread_with_small_stack(void) {
   pthread_t thread;
   CHECK(pthread_attr_init(&attributes) == 0);
   CHECK(pthread_attr_setstacksize(&attributes, size < least ? least : size) == 0);
-  CHECK(pthread_create(&thread, &attributes, run_small_building, NULL) == 0);
+  CHECK(pthread_create(&thread, &attributes, run_each_call, NULL) == 0);
   CHECK(pthread_join(thread, NULL) == 0);
   pthread_attr_destroy(&attributes);
 }
@@ -238,6 +305,7 @@ int main(void) {
   blueprint_use_allocator(&counting_allocator);
   RUN(test_small_building);
   CHECK(peak_bytes > 0);  // If the library didn't use this allocator, no leak would show.
+  RUN(test_splitting_and_gathering);
   RUN(test_null_lists);
   RUN(test_clipboard_that_is_not_utf8);
   RUN(test_bad_facing_aborts);
