@@ -24,6 +24,10 @@ stet build blueprint.stet --lib c -o dist
 cc -O2 -iquote dist hosts/c/demo.c dist/libblueprint.a -pthread -o dist/demo
 dist/demo copy < hosts/c/barracks.txt     # Prints the code.
 dist/demo paste < hosts/c/barracks.code   # Prints the grid, the wires and the parts list.
+
+dist/demo split 64 < hosts/c/barracks.code > dist/chat.txt   # Prints four pieces.
+dist/demo gather < dist/chat.txt   # Lists the codes in a chat log, and names any missing pieces.
+dist/demo pick 1 < dist/chat.txt   # Pastes the first of them.
 ```
 
 ## Call it

@@ -28,7 +28,7 @@ grep -qx 'that code was cut short or mistyped' dist/refusal.txt
 # The demo fails, and prints nothing, where it can't give the right answer.
 refuses() {
   status=0
-  dist/demo "$1" > dist/refused.txt 2> dist/refusal.txt || status=$?
+  dist/demo "$@" > dist/refused.txt 2> dist/refusal.txt || status=$?
   test "$status" = 1 && test ! -s dist/refused.txt && test -s dist/refusal.txt
 }
 
@@ -39,6 +39,29 @@ refuses copy < hosts
 status=0
 dist/demo copy < hosts/c/barracks.txt >&- 2> dist/refusal.txt || status=$?
 test "$status" = 1
+
+# A code goes through a chat in pieces, which come back in any order.
+dist/demo split 108 < hosts/c/barracks.code | diff hosts/c/barracks.code -
+dist/demo split 64 < hosts/c/barracks.code > dist/pieces.txt
+sort -r dist/pieces.txt | sed 's/.*/[20:15] Ann: `&`./' > dist/chat.txt
+test "$(dist/demo gather < dist/chat.txt)" = '1: a code of 108 characters'
+dist/demo pick 1 < dist/chat.txt | diff dist/pasted.txt -
+test "$(echo hello BPM | dist/demo gather)" = 'no codes or pieces'
+
+head -n 1 dist/pieces.txt | refuses paste
+grep -qx "that's one piece of a longer code" dist/refusal.txt
+
+sed -n '2s/.$//; 2,3p' dist/pieces.txt > dist/partial.txt
+test "$(dist/demo gather < dist/partial.txt)" = '1: a set of 4 pieces that lacks 1 to 2, 4
+damaged words: 1'
+refuses pick 1 < dist/partial.txt
+grep -qx "that's a set of 4 pieces that lacks 1 to 2, 4" dist/refusal.txt
+
+refuses split 63 < hosts/c/barracks.code
+refuses split 64x < hosts/c/barracks.code
+refuses pick 0 < dist/chat.txt
+refuses pick 2 < dist/chat.txt
+head -c 1048577 /dev/zero | refuses gather
 
 # These parts' kinds are the numbers of ".>v<", but they're neither empty cells nor belts.
 echo BP1ebe3C1dh4pebdecaaPvZegc | dist/demo paste | grep -qx '????'

@@ -7,6 +7,7 @@
 #include "blueprint.h"
 
 #include <ctype.h>
+#include <errno.h>
 #include <inttypes.h>
 #include <stdio.h>
 #include <stdlib.h>
@@ -20,6 +21,20 @@ static const blueprint_Limits limits = {.max_cells = MAX_SIDE * MAX_SIDE, .max_w
 static _Noreturn void quit(const char *why) {
   fprintf(stderr, "%s\n", why);
   exit(1);
+}
+
+static _Noreturn void refuse(blueprint_Refusal refusal) {
+  blueprint_Str why = blueprint_explain(refusal);
+  fprintf(stderr, "%.*s\n", (int)why.size, why.data);
+  exit(1);
+}
+
+static int64_t number_in(const char *argument) {
+  char *end;
+  errno = 0;
+  long long number = strtoll(argument, &end, 10);
+  if (errno != 0 || end == argument || *end != '\0') quit("that isn't a number");
+  return number;
 }
 
 static blueprint_PartOrNone cell_for(unsigned char symbol) {
@@ -98,18 +113,18 @@ static void copy(void) {
   blueprint_drop_Text(&code.ok);
 }
 
-static void paste(void) {
+static blueprint_Bytes read_clipboard(void) {
   // There's one byte more than the limit allows, so a longer paste is refused and not cut short.
   static uint8_t clipboard[MAX_WORK + 1];
   blueprint_Bytes pasted = {clipboard, fread(clipboard, 1, sizeof clipboard, stdin)};
   if (ferror(stdin)) quit("couldn't read the code");
+  if (pasted.size > MAX_WORK) refuse(blueprint_Refusal_too_much_work);
+  return pasted;
+}
 
+static void paste(blueprint_Bytes pasted) {
   blueprint_DecodedOrRefusal decoded = blueprint_decode(pasted, &limits);
-  if (decoded.kind != blueprint_DecodedOrRefusal_ok) {
-    blueprint_Str why = blueprint_explain(decoded.failed);
-    fprintf(stderr, "%.*s\n", (int)why.size, why.data);
-    exit(1);
-  }
+  if (decoded.kind != blueprint_DecodedOrRefusal_ok) refuse(decoded.failed);
 
   draw(&decoded.ok.building);
   for (size_t i = 0; i < decoded.ok.parts.size; i++) {
@@ -120,13 +135,80 @@ static void paste(void) {
   blueprint_drop_Decoded(&decoded.ok);
 }
 
+static void split(int64_t limit) {
+  blueprint_TextListOrRefusal messages = blueprint_split(read_clipboard(), limit);
+  if (messages.kind != blueprint_TextListOrRefusal_ok) refuse(messages.failed);
+  for (size_t i = 0; i < messages.ok.size; i++) {
+    printf("%.*s\n", (int)messages.ok.data[i].size, messages.ok.data[i].data);
+  }
+
+  blueprint_drop_TextList(&messages.ok);
+}
+
+static blueprint_Gathered read_chat(void) {
+  blueprint_GatheredOrRefusal gathered = blueprint_gather(read_clipboard(), limits.max_work);
+  if (gathered.kind != blueprint_GatheredOrRefusal_ok) refuse(gathered.failed);
+  return gathered.ok;
+}
+
+static void describe(FILE *out, const blueprint_Entry *entry) {
+  if (entry->kind == blueprint_Entry_code) {
+    fprintf(out, "a code of %zu characters", entry->code.size);
+  } else if (entry->kind == blueprint_Entry_spoiled) {
+    fputs("a spoiled set, whose pieces don't belong together", out);
+  } else {
+    fprintf(out, "a set of %" PRId64 " pieces that lacks", entry->unfinished.count);
+    for (size_t i = 0; i < entry->unfinished.missing.size; i++) {
+      blueprint_Gap gap = entry->unfinished.missing.data[i];
+      fprintf(out, "%s %" PRId64, i > 0 ? "," : "", gap.first);
+      if (gap.last > gap.first) fprintf(out, " to %" PRId64, gap.last);
+    }
+  }
+
+  fputc('\n', out);
+}
+
+static void gather(void) {
+  blueprint_Gathered gathered = read_chat();
+  if (gathered.entries.size == 0) puts("no codes or pieces");
+  for (size_t i = 0; i < gathered.entries.size; i++) {
+    printf("%zu: ", i + 1);
+    describe(stdout, &gathered.entries.data[i]);
+  }
+
+  if (gathered.damaged_words > 0) printf("damaged words: %" PRId64 "\n", gathered.damaged_words);
+  blueprint_drop_Gathered(&gathered);
+}
+
+// Pastes the entry that `gather` lists under this number.
+static void pick(int64_t number) {
+  blueprint_Gathered gathered = read_chat();
+  if (number < 1 || (uint64_t)number > gathered.entries.size) quit("the chat has no such entry");
+  const blueprint_Entry *entry = &gathered.entries.data[number - 1];
+  if (entry->kind != blueprint_Entry_code) {
+    fputs("that's ", stderr);
+    describe(stderr, entry);
+    exit(1);
+  }
+
+  paste((blueprint_Bytes){(const uint8_t *)entry->code.data, entry->code.size});
+  blueprint_drop_Gathered(&gathered);
+}
+
 int main(int argc, char **argv) {
   if (argc == 2 && strcmp(argv[1], "copy") == 0) {
     copy();
   } else if (argc == 2 && strcmp(argv[1], "paste") == 0) {
-    paste();
+    paste(read_clipboard());
+  } else if (argc == 3 && strcmp(argv[1], "split") == 0) {
+    split(number_in(argv[2]));
+  } else if (argc == 2 && strcmp(argv[1], "gather") == 0) {
+    gather();
+  } else if (argc == 3 && strcmp(argv[1], "pick") == 0) {
+    pick(number_in(argv[2]));
   } else {
-    quit("usage: demo copy < DRAWING, or demo paste < CODE");
+    quit("usage: demo copy < DRAWING, demo paste < CODE, demo split LIMIT < CODE,\n"
+         "       demo gather < CHAT, or demo pick NUMBER < CHAT");
   }
 
   if (fflush(stdout) != 0 || ferror(stdout)) quit("couldn't write the answer");
