@@ -124,6 +124,29 @@ export fn decode(pasted: [u8], limits: Limits) -> Decoded fails Refusal {
 // Returns the messages to send for a code, where `limit` is the most characters that one may have.
 // A code that fits is one message, and any other is cut into pieces.
 export fn split(code: [u8], limit: Int) -> List<Text> fails Refusal {
+  claim never panics
+  claim terminates
+
+  claim (fails :limit_too_low) == (limit < 64)
+  claim if succeeds { words.is_intact_code(code.trim()) }
+  claim if limit >= 64 and words.is_intact_code(code.trim()) and code.size <= 600_000_000_000 {
+    succeeds
+  }
+
+  // No message is longer than my chat allows, or has anything that it would take for markup.
+  claim if succeeds {
+    every message in result { message.size <= limit and is_alphanumeric(message) }
+  }
+
+  claim if succeeds {
+    whole = code.trim()
+    if whole.size <= limit {
+      result.size == 1 and result[0].bytes == whole
+    } else {
+      result.size == whole.size.ceil_div(limit - 32) and pieces.are_pieces_of(result, whole)
+    }
+  }
+
   if limit < lowest_limit { fail :limit_too_low }
   word = words.classify(code.trim()) else fail :not_a_code
   whole = match word {

@@ -103,6 +103,7 @@ pub fn six_letters(number: Int) -> [u8; 6] {
   require 0 <= number <= max_six_letters
 
   claim is_alphanumeric(result)
+  claim read_six_letters(result) == number
 
   var letters = [u8(0); 6], rest = number
   for edit place in letters {

@@ -1,7 +1,7 @@
 // Finds the words of a chat that are meant as codes or pieces, and tells which each one is.
 
 import ./envelope { prefix }
-import ./numerals { is_letter_or_digit }
+import ./numerals { is_alphanumeric, is_letter_or_digit }
 import ./pieces { Piece }
 
 // A code here is intact, but may be of any version, and needn't describe a building.
@@ -16,8 +16,18 @@ pub fn find(chat: [u8]) -> List<Word> {
   chat.split_where(byte => not is_letter_or_digit(byte)).filter_map(word => classify(word))
 }
 
+pub spec fn is_intact_code(text: [u8]) -> Bool {
+  text is ['B', 'P', '0'..='9', ..]
+    and is_alphanumeric(text)
+    and envelope.passes_check(text)
+    and pieces.read(text) is none
+}
+
 // Returns none for ordinary talk.
 pub fn classify(word: [u8]) -> Word? {
+  claim (result is some(:code(_))) == is_intact_code(word)
+  claim if result is some(:code(code)) { code.bytes == word }
+
   if not (word.starts_with(prefix) and (try word.get(prefix.size)).is_digit()) { return none }
   if pieces.read(word) is some(piece) { return :piece(piece) }
   if not (envelope.passes_check(word) and word.all(is_letter_or_digit)) { return :damaged }
