@@ -5,6 +5,7 @@ import ./src/encoder
 import ./src/entries { Entry }
 import ./src/format
 import ./src/grid { Grid }
+import ./src/listing { is_list_for }
 import ./src/numerals { is_alphanumeric }
 import ./src/pieces { Count }
 import ./src/plan { Plan }
@@ -116,6 +117,10 @@ export fn decode(pasted: [u8], limits: Limits) -> Decoded fails Refusal {
   claim if succeeds { result.building.is_sound() }
   claim if succeeds { is_parts_list(result.parts, result.building.cells) }
 
+  claim if pasted.size <= limits.max_work and pieces.read(pasted.trim()) is not none {
+    fails :only_a_piece
+  }
+
   building = admit(pasted, limits).expand()
   parts = parts_list(building.cells)
   Decoded { building, parts }
@@ -163,6 +168,41 @@ export fn split(code: [u8], limit: Int) -> List<Text> fails Refusal {
 // Lists the codes and the sets of pieces in a pasted chat, which may be any bytes at all. It builds
 // no grid, so decode the code that the player picks.
 export fn gather(pasted: [u8], max_work: Int) -> Gathered fails Refusal {
+  claim never panics
+  claim terminates
+
+  claim if pasted.size > max_work {
+    fails :too_much_work and words.find never called
+  } else {
+    succeeds
+  }
+
+  // A code is listed only if it's intact, and only once.
+  claim if succeeds {
+    every at, entry in result.entries {
+      if entry is :code(code) {
+        words.is_intact_code(code) and not result.entries[..at].has(entry)
+      }
+    }
+  }
+
+  // Each code and each set in the chat has its entry, and there are no others.
+  claim if succeeds { is_list_for(result.entries, words.find(pasted)) }
+
+  // However pieces are mixed, my friend gets only a code that was posted whole, or one whose
+  // fingerprint is on a piece.
+  claim if succeeds {
+    every entry in result.entries {
+      if entry is :code(code) {
+        any word in words.all_in(pasted) {
+          word == code.bytes
+            or (pieces.read(word) is some(piece)
+              and piece.set.fingerprint == pieces.fingerprint(code))
+        }
+      }
+    }
+  }
+
   if pasted.size > max_work { fail :too_much_work }
   found = words.find(pasted)
   Gathered { entries: entries.list(found), damaged_words: found.count(word => word is :damaged) }

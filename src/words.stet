@@ -12,7 +12,19 @@ pub fn Word.as_piece(self) -> Piece? {
 }
 
 // A word is a longest run of ASCII letters and digits.
+pub spec fn all_in(chat: [u8]) -> List<List<u8>> {
+  chat.split_where(byte => byte is not 'a'..='z' | 'A'..='Z' | '0'..='9')
+}
+
 pub fn find(chat: [u8]) -> List<Word> {
+  claim every text in all_in(chat) {
+    if classify(text) is some(word) { result.has(word) }
+  }
+
+  claim every word in result {
+    any text in all_in(chat) { classify(text) == word }
+  }
+
   chat.split_where(byte => not is_letter_or_digit(byte)).filter_map(word => classify(word))
 }
 
@@ -27,6 +39,7 @@ pub spec fn is_intact_code(text: [u8]) -> Bool {
 pub fn classify(word: [u8]) -> Word? {
   claim (result is some(:code(_))) == is_intact_code(word)
   claim if result is some(:code(code)) { code.bytes == word }
+  claim result?.as_piece() == pieces.read(word)
 
   if not (word.starts_with(prefix) and (try word.get(prefix.size)).is_digit()) { return none }
   if pieces.read(word) is some(piece) { return :piece(piece) }
