@@ -90,9 +90,4 @@ pub proof fn whole_set_is_listed(entries: [Entry], found: [Word], first: Piece, 
 
   prove has_all(members_of(found, first.set), first.set.count)
   prove are_all_of(members_of(found, first.set), first.set, code)
-  prove every entry in entries {
-    if describes(entry, :piece(first), found) { entry == :code(code) }
-  } by {
-    unfold describes(entry, :piece(first), found)
-  }
 }

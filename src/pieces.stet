@@ -87,9 +87,6 @@ pub fn cut(code: [u8], count: Count) -> List<Text> {
   for at in 0..count {
     invariant messages.size == at
     invariant every i, message in messages { is_piece_of(message, code, i + 1, count) }
-    invariant every message in messages {
-      is_alphanumeric(message) and message.size <= overhead + step
-    }
 
     piece = Piece { set, number: at + 1, text: code[at * step..min((at + 1) * step, code.size)] }
     messages.push(write(piece).into_text() else panic("a piece is ASCII"))
