@@ -39,15 +39,13 @@ None.
   part with a million wires, which takes 30 MB to decode.
 - A forged code whose wire ends on an empty cell is refused as malformed. That's found only once its
   grid is built, so only for a code that's within the limits.
-- An intact piece is refused as one piece of a longer code.
 
 ### Splitting
 - A code is *intact* if it begins with `BP` and a digit, has only letters and digits, passes its
   check and isn't a piece. It may be of any version, and needn't describe a building.
-- Splitting refuses a limit under 64, whatever the code, and then anything but an intact code.
-  Spaces around the code are ignored, as in decoding.
-- A code that fits is one message, unchanged. Any other, of L characters, takes L / (limit - 32)
-  pieces, rounded up. The same code and limit always give the same messages.
+- A limit under 64 is refused first, even for a code that would fit. Spaces around the code are
+  ignored, as in decoding.
+- The same code and limit always give the same messages.
 - A set can have up to 52^6 - 1 pieces, which is enough for a code of 600 GB under any limit. A code
   that needs more is refused as too much work.
 

@@ -1,8 +1,9 @@
 # Base Blueprint Codes
 A library for a building game in C. It turns a grid of parts and their wires into a short code for
 chat, using filled rectangles, repeats and mirror images, and safely expands the codes that friends
-paste. A code has only letters and digits, and ends in a checksum. The game keeps the world and the
-clipboard, and the library keeps nothing between calls.
+paste. A code has only letters and digits, and ends in a checksum. A long one can be sent in pieces,
+and found again in a pasted chat. The game keeps the world and the clipboard, and the library keeps
+nothing between calls.
 
 These barracks, with their three wires (hosts/c/barracks.txt):
 
@@ -95,9 +96,44 @@ A 64 by 64 town of five room designs takes 361 characters, 5 ms to encode and 0.
 at 128 by 128, so encode large selections away from the frame loop. hosts/c/bench.c measures these.
 FORMAT.md describes the code itself.
 
+## Send a long code, and paste a chat
+`blueprint_split` gives the messages to post, for a chat that allows at least 64 characters. A code
+that fits is one message, unchanged. Otherwise each is a numbered piece, which spends 32 characters
+on its place, its code's fingerprint and its own checksum.
+```c
+blueprint_TextListOrRefusal messages = blueprint_split(code_bytes, 2000);
+if (messages.kind == blueprint_TextListOrRefusal_ok) {
+  for (size_t i = 0; i < messages.ok.size; i++) post(messages.ok.data[i]);
+  blueprint_drop_TextList(&messages.ok);
+}
+```
+`blueprint_gather` takes whatever the player pasted, and lists the codes in it, whether they came
+whole or in pieces. It builds no grid, so decode the one that the player picks, under your usual
+limits. When they paste more, gather again from all that they've pasted.
+```c
+blueprint_GatheredOrRefusal gathered = blueprint_gather(pasted, limits.max_work);
+if (gathered.kind == blueprint_GatheredOrRefusal_ok) {
+  for (size_t i = 0; i < gathered.ok.entries.size; i++) {
+    const blueprint_Entry *entry = &gathered.ok.entries.data[i];
+    switch (entry->kind) {
+      case blueprint_Entry_code: offer(entry->code); break;
+      case blueprint_Entry_unfinished: ask_for(entry->unfinished.missing); break;
+      case blueprint_Entry_spoiled: warn(); break;
+    }
+  }
+
+  blueprint_drop_Gathered(&gathered.ok);
+}
+```
+- **A forged piece can claim a set of 19 billion,** so show the missing ranges, and don't loop over
+  their numbers. Anyone who sees a set can also spoil it with a forged piece, until that's left out.
+- **`damaged_words`** counts what began like a code or a piece, but was cut short or mistyped.
+- A hostile megabyte took about 10 ms to gather, and up to 50 MB. `blueprint_explain` has words for
+  both calls' refusals.
+
 ## How sure is it?
-The main claims are on `encode` and `decode`, in blueprint.stet. They suppose that C passes valid
-values, and that memory and stack don't run out.
+The main claims are on the four calls in blueprint.stet, and in proved.stet. They suppose that C
+passes valid values, and that memory and stack don't run out.
 
 **Proved of encoding,** for any building with fewer than 2^32 wires:
 - It ends, and doesn't abort. It refuses a building exactly when the number of cells is wrong or a
@@ -115,19 +151,45 @@ values, and that memory and stack don't run out.
   and wires than `max_work`.
 - A decoded grid has width times height cells, and a part at both ends of every wire.
 - The parts list has each kind in the grid once, in order, with its exact count.
+- An intact piece that's within the work limit is refused as a piece.
+
+**Proved of splitting,** for any bytes and any limit:
+- It ends, and doesn't abort. It refuses a limit under 64 and anything but an intact code, and takes
+  any other code of up to 600 GB.
+- No message is longer than the limit, and each has only letters and digits.
+- A code that fits is one message, unchanged. Any other, of L characters, takes L / (limit - 32)
+  pieces, rounded up, and they're numbered from 1.
+
+**Proved of gathering,** for any pasted bytes and any work limit:
+- It ends, and doesn't abort. It refuses just the pastes that are longer than the limit, and doesn't
+  look for words in those.
+- If each message from a splitting is a word of the paste, in any order and among any talk, that
+  exact code is listed. The one exception is a paste that also has a piece with that code's
+  fingerprint but other contents.
+- Each intact code in the paste is listed, and no code twice. Each set has an entry.
+- A set with two different pieces in one place is spoiled. Any other that lacks pieces is
+  unfinished, with its count and exactly the missing numbers, as rising ranges.
 
 **Checked on every call:** that each facing that C passes is one of the four, that a refusal is one
-of the six, and that there are fewer than 2^32 wires. Otherwise the call aborts.
+of the eight, and that there are fewer than 2^32 wires. Otherwise the call aborts. Gathering checks
+that a set's pieces join into an intact code with their fingerprint, or else calls the set spoiled.
+So a mix of pieces can give a wrong building only if it matches 62 bits of the right one's SHA-256.
 
 **Only tested:**
 - That the encoder finds the rectangles, repeats and mirrors that you'd expect, such as the copied
   half of a random floor plan, or the rooms of a town. It can miss some. Its speed is only measured.
 - That a code with a changed, missing, doubled or swapped character, or one that's cut short, is
   refused. The checksum is a CRC-32, which catches accidents and not forgery.
-- That codes mean what FORMAT.md says, against a second, plain decoder in the tests.
+- That a mistyped or cut piece isn't used, and that other buildings' pieces get other fingerprints.
+- The order of the entries, that a set is listed only once, and the count of damaged words, against
+  a plain model on random chats.
+- That codes mean what FORMAT.md says, against a second, plain decoder in the tests. A piece's
+  layout is tested against one that was worked out by hand.
 - That a code over a limit takes time and memory only in proportion to its length, and any other
   in proportion to its work. hosts/c/costs.c holds hostile codes of many lengths to 100 bytes a unit
   plus 8 KB, and to a loose 1,000 ns a unit plus 20 ms.
-- That both calls work on a thread with 64 KB of stack.
+- That gathering takes time and memory only in proportion to the paste's length. Hostile chats are
+  held to the same bounds, with a unit for each byte.
+- That all four calls work on a thread with 64 KB of stack.
 - That calls from C leak nothing, and that `blueprint_TRY` lets a game survive a bad facing, a bad
   refusal or a lack of memory.
