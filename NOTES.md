@@ -58,7 +58,7 @@ None.
 - The pieces of one code, cut into the same number, are a *set*, even if the limits differed. They
   may come in any order, more than once, and among other sets.
 - A set is spoiled if two different intact pieces claim one place in it, even while others are
-  missing. It's also spoiled if all are there but don't make the intact code that they were cut from.
+  missing. So is one whose pieces are all there, but don't make the code that they were cut from.
 - Entries are in order of their first intact word. A code that's found twice, whole or in pieces, is
   listed once, at the earlier place. An unfinished or spoiled set is listed even if its code is too.
 - A paste that's longer than the work limit is refused unread, as too much work. Any other takes
