@@ -214,7 +214,6 @@ export fn explain(refusal: Refusal) -> Str { refusal.message }
 // Reads a code's instructions, and refuses them if following them would break a limit.
 fn admit(pasted: [u8], limits: Limits) -> Plan fails Refusal {
   if pasted.size > limits.max_work { fail :too_much_work }
-  if pieces.read(pasted.trim()) is not none { fail :only_a_piece }
   plan = format.read(pasted)
   if plan.extent.area() > limits.max_cells { fail :too_many_cells }
   if plan.work() > limits.max_work - pasted.size { fail :too_much_work }

@@ -2,6 +2,7 @@
 
 import crc
 import ./numerals { is_alphanumeric, six_letters }
+import ./pieces
 import ./refusal { Refusal }
 
 pub const prefix = "BP"
@@ -24,7 +25,10 @@ pub fn open(pasted: [u8]) -> [u8] fails Refusal {
 
   // The checksum comes before the version, so that a typo there isn't blamed on the friend's game.
   if not passes_check(code) { fail :damaged }
-  code[..code.size - checksum_size].strip_prefix(header) else fail :unknown_version
+  code[..code.size - checksum_size].strip_prefix(header) else {
+    // A piece is laid out like a code of the version 0.
+    fail if pieces.read(code) is none { :unknown_version } else { :only_a_piece }
+  }
 }
 
 // Whether a code or a piece ends in the checksum of all that comes before.

@@ -1,6 +1,5 @@
 // The instructions that a code holds, and the building that they make.
 
-import hint
 import ./building { Building, Part }
 import ./geometry { Extent, Rect }
 import ./grid { Grid }
@@ -79,9 +78,6 @@ pub fn Plan.cells(self) -> List<Part?> {
       }
     }
   }
-
-  // Inlined into `decode`, these loops take about a fifth longer.
-  hint.no_inline()
 
   var tiles = paint(@extent, @fills)
   apply_stamps(edit tiles, @extent, @stamps, images_of(@palette))
