@@ -1,7 +1,10 @@
 # Notes
 
 ## Open questions
-None.
+- Is 16 times the work limit the right budget for browsing? The ticket gives every code a summary,
+  but a megabyte of chat holds 37,000 codes that each take the whole work limit, and expanding them
+  all would hang the game for a quarter of an hour. Rule 4 outranks that, so the costliest codes of
+  such a chat get no summary. A larger budget would mean a longer stall.
 
 ## Rules that must always hold
 1. My friend gets exactly what I built: every part, every direction and every wire.
@@ -16,6 +19,9 @@ None.
    and among any talk, they get exactly my code. Only a forged piece of my set can spoil that.
 8. A missing, mistyped or cut piece, or a piece of another building, never gives my friend a wrong
    building.
+9. When the list shows a summary, that's exactly the size, the number of wires and the parts that I
+   get by picking that code.
+10. Browsing lists everything that gathering does, in the same order.
 
 ## Other rules
 ### Buildings and codes
@@ -63,3 +69,12 @@ None.
   listed once, at the earlier place. An unfinished or spoiled set is listed even if its code is too.
 - A paste that's longer than the work limit is refused unread, as too much work. Any other takes
   time and memory only in proportion to its length, whatever its pieces claim.
+
+### Browsing
+- Each code is judged by itself, as decoding would judge it. The talk around it isn't its work.
+- The codes that one call expands share a *budget* of 16 times the work limit. They're taken from
+  the least work to the most, and the earlier of two that tie comes first. So costly codes never
+  crowd out a cheaper one, but pasting more can take a costly code's summary away.
+- A code that the budget doesn't reach is listed as too much work, though picking it may succeed.
+- A code that's refused before its grid is built keeps its own refusal, and uses none of the budget.
+  One with a loose wire uses its share, since that's found only in the grid.
