@@ -1,5 +1,6 @@
 // Turns a building into a short code for chat, and safely expands the codes that friends paste.
 
+import ./src/budget
 import ./src/building { Building, PartCount, is_parts_list, parts_list }
 import ./src/encoder
 import ./src/entries { Entry }
@@ -16,6 +17,9 @@ import ./src/wiring { max_wires, unroll }
 import ./src/words
 
 const lowest_limit = 64
+
+// Browsing may do this many times the work that decoding one code may.
+const budget_factor = 16
 
 pub data Limits {
   // The most cells that the grid may have, counting empty ones.
@@ -47,6 +51,31 @@ pub data Decoded {
 pub data Gathered {
   // These are in order of their first intact words, and no code is listed twice.
   entries: List<Entry>,
+  // How many words began like a code, but failed their checks.
+  damaged_words: Int,
+}
+
+pub data Summary {
+  width: u16,
+  height: u16,
+  wire_count: Int,
+  // How many parts there are of each kind, from the lowest kind to the highest.
+  parts: List<PartCount>,
+}
+
+// What an entry holds.
+pub type Contents =
+  | summary(Summary)
+  // Why a whole code has no summary.
+  | refused(Refusal)
+  // The entry is an unfinished or spoiled set.
+  | no_code
+
+pub data BrowsedEntry { entry: Entry, contents: Contents }
+
+pub data Browsed {
+  // These are the entries that gathering gives, in the same order.
+  entries: List<BrowsedEntry>,
   // How many words began like a code, but failed their checks.
   damaged_words: Int,
 }
@@ -208,6 +237,24 @@ export fn gather(pasted: [u8], max_work: Int) -> Gathered fails Refusal {
   Gathered { entries: entries.list(found), damaged_words: found.count(word => word is :damaged) }
 }
 
+// Lists what `gather` does, and says what each code holds.
+//
+// A short code can take the whole work limit, and a chat can have thousands of them. So the codes
+// share a budget of 16 times that limit, cheapest first, and any others are too much work.
+export fn browse(pasted: [u8], limits: Limits) -> Browsed fails Refusal {
+  gathered = gather(pasted, limits.max_work)
+  costs = gathered.entries.map(entry => cost_of(entry, limits))
+  chosen = budget.choose(costs, budget_factor * i128(limits.max_work))
+
+  var listed = List<BrowsedEntry>()
+  for at, entry in gathered.entries {
+    contents = if chosen[at] { look_into(entry, limits) } else { :refused(:too_much_work) }
+    listed.push(BrowsedEntry { entry, contents })
+  }
+
+  Browsed { entries: listed, damaged_words: gathered.damaged_words }
+}
+
 // Returns words to show the player. They needn't be freed.
 export fn explain(refusal: Refusal) -> Str { refusal.message }
 
@@ -218,4 +265,22 @@ fn admit(pasted: [u8], limits: Limits) -> Plan fails Refusal {
   if plan.extent.area() > limits.max_cells { fail :too_many_cells }
   if plan.work() > limits.max_work - pasted.size { fail :too_much_work }
   plan
+}
+
+// Returns the work of decoding an entry, or 0 if that would build nothing.
+fn cost_of(entry: Entry, limits: Limits) -> Int {
+  :code(code) = entry else return 0
+  plan = admit(code, limits) catch _ { return 0 }
+  code.size + Int(plan.work())
+}
+
+fn look_into(entry: Entry, limits: Limits) -> Contents {
+  :code(code) = entry else return :no_code
+  Decoded { building, parts } = decode(code, limits) catch refusal { return :refused(refusal) }
+  :summary(Summary {
+    width: building.width,
+    height: building.height,
+    wire_count: building.wires.size,
+    parts,
+  })
 }

@@ -1,4 +1,4 @@
-// Codes and pieces for the tests of splitting and gathering.
+// Codes and pieces for the tests of splitting, gathering and browsing.
 
 import /blueprint { encode }
 import /src/building { Building, Part }
