@@ -1,6 +1,6 @@
 // Pastes hostile codes, and checks what each one costs the game. A code that's refused before its
 // grid is built may cost only in proportion to its length, and any other in proportion to its work.
-// A hostile chat may cost only in proportion to its length.
+// A hostile chat may cost only in proportion to its length, and to the work limit if it's browsed.
 
 #include "checks.h"
 
@@ -11,7 +11,7 @@
 enum { BASE_BYTES = 8192, BYTES_PER_UNIT = 100, BASE_NS = 20000000, NS_PER_UNIT = 1000 };
 
 enum { VAST = UINT16_MAX, SIDE = 513, AREA = SIDE * SIDE, MANY = (1 << 18) + 1, COATS = 100 };
-enum { MEGABYTE = 1 << 20 };
+enum { MEGABYTE = 1 << 20, BUDGET_FACTOR = 16 };
 
 static const char letters[] = "abcdefghijklmnopqrstuvwxyzABCDEFGHIJKLMNOPQRSTUVWXYZ";
 
@@ -229,8 +229,29 @@ static void post_piece(int64_t fingerprint, int64_t count, int64_t number) {
   code[2] = '1';
 }
 
-// Gathers the chat under a limit that's just too low, and then one that's just enough. It should
-// give this many entries, all of one kind. The next word that's posted starts a new chat.
+// Returns how many codes had summaries, having checked that the call gave this many entries, and
+// cost no more than these units.
+static size_t browse_within(const char *name, blueprint_Bytes pasted, blueprint_Limits limits,
+                            size_t entries, size_t units) {
+  peak_bytes = 0;
+  clock_t started = clock();
+  blueprint_BrowsedOrRefusal browsed = blueprint_browse(pasted, &limits);
+  double ns = 1e9 * (clock() - started) / CLOCKS_PER_SEC;
+  CHECK(browsed.kind == blueprint_BrowsedOrRefusal_ok && browsed.ok.entries.size == entries);
+
+  size_t summaries = 0;
+  for (size_t i = 0; i < entries; i++) {
+    summaries += browsed.ok.entries.data[i].contents.kind == blueprint_Contents_summary;
+  }
+
+  blueprint_drop_Browsed(&browsed.ok);
+  check_cost(name, true, units, ns);
+  return summaries;
+}
+
+// Gathers and browses the chat under a limit that's just too low, and then one that's just enough.
+// It should give this many entries, all of one kind, and none that describes a building. The next
+// word that's posted starts a new chat.
 static void check_chat(const char *name, size_t entries, int kind) {
   blueprint_Bytes pasted = {chat, chat_size};
   chat_size = 0;
@@ -238,6 +259,11 @@ static void check_chat(const char *name, size_t entries, int kind) {
   blueprint_GatheredOrRefusal gathered = blueprint_gather(pasted, pasted.size - 1);
   CHECK(gathered.kind == blueprint_GatheredOrRefusal_failed);
   CHECK(gathered.failed == blueprint_Refusal_too_much_work && peak_bytes == 0);
+
+  blueprint_BrowsedOrRefusal browsed =
+      blueprint_browse(pasted, &(blueprint_Limits){INT64_MAX, pasted.size - 1});
+  CHECK(browsed.kind == blueprint_BrowsedOrRefusal_failed);
+  CHECK(browsed.failed == blueprint_Refusal_too_much_work && peak_bytes == 0);
 
   clock_t started = clock();
   gathered = blueprint_gather(pasted, pasted.size);
@@ -247,6 +273,9 @@ static void check_chat(const char *name, size_t entries, int kind) {
   blueprint_drop_Gathered(&gathered.ok);
   check_cost(name, true, pasted.size, ns);
   CHECK(pasted.size > MEGABYTE || ns < 1e9);
+
+  blueprint_Limits limits = {INT64_MAX, pasted.size};
+  CHECK(browse_within(name, pasted, limits, entries, pasted.size) == 0);
 }
 
 static void test_chats_of_words(int64_t size) {
@@ -298,6 +327,42 @@ static void test_chats_of_all_lengths(void) {
   }
 }
 
+// These forge short codes that take just under the work limit, or for the mirrors a quarter of it.
+// The key makes each differ from the others in its chat.
+static void write_wires(int64_t key) { WRITE(1, 1, 1, key, 1, 1, 0, 2, 1, 0, 0, 1, MEGABYTE - 64); }
+static void write_loose(int64_t key) { WRITE(1, 1, 1, key, 0, 0, 2, 1, 0, 0, 1, MEGABYTE - 64); }
+static void write_mirrors(int64_t key) {
+  WRITE(256, 255, 1, key, 1, 4, 256, 255, 1, 2, 1, 256, 255, 0, 0, 2, 256, 255, 0, 0, 0);
+}
+
+// Browses a megabyte of such codes. Expanding them all would take from a minute to a quarter hour.
+static void check_flood(const char *name, void write_code(int64_t key), size_t summaries) {
+  size_t count = 0;
+  for (; chat_size < MEGABYTE - 64; count++) {
+    write_code(count);
+    post(seal());
+  }
+
+  blueprint_Bytes pasted = {chat, chat_size};
+  chat_size = 0;
+  blueprint_Limits limits = {256 * 256, MEGABYTE};
+  size_t units = pasted.size + BUDGET_FACTOR * limits.max_work;
+  CHECK(browse_within(name, pasted, limits, count, units) == summaries);
+
+  // Only one grid is held at a time.
+  CHECK(peak_bytes <= BASE_BYTES + BYTES_PER_UNIT * (size_t)limits.max_work);
+
+  // Codes that are over a limit cost only what it takes to read them.
+  limits.max_cells = 0;
+  CHECK(browse_within(name, pasted, limits, count, pasted.size) == 0);
+}
+
+static void test_floods_of_costly_codes(void) {
+  check_flood("wire flood", write_wires, BUDGET_FACTOR);
+  check_flood("loose flood", write_loose, 0);
+  check_flood("mirror flood", write_mirrors, 4 * BUDGET_FACTOR);
+}
+
 int main(void) {
   blueprint_use_allocator(&counting_allocator);
   test_short_codes_for_vast_buildings();
@@ -305,5 +370,6 @@ int main(void) {
   test_fills_that_just_outgrow_their_list();
   test_short_codes_with_much_work();
   test_chats_of_all_lengths();
+  test_floods_of_costly_codes();
   puts("The costs are within their bounds.");
 }

@@ -118,6 +118,31 @@ static void test_splitting_and_gathering(void) {
   CHECK(messages.failed == blueprint_Refusal_limit_too_low);
 }
 
+static void test_browsing(void) {
+  blueprint_BrowsedOrRefusal browsed = blueprint_browse(sample_chat(), &no_limits);
+  CHECK(browsed.kind == blueprint_BrowsedOrRefusal_ok);
+  CHECK(browsed.ok.entries.size == 2 && browsed.ok.damaged_words == 1);
+
+  blueprint_BrowsedEntry whole = browsed.ok.entries.data[0], half = browsed.ok.entries.data[1];
+  CHECK(whole.entry.kind == blueprint_Entry_code && whole.entry.code.size == strlen(barracks));
+  CHECK(whole.contents.kind == blueprint_Contents_summary);
+  CHECK(half.entry.kind == blueprint_Entry_unfinished);
+  CHECK(half.contents.kind == blueprint_Contents_no_code);
+
+  blueprint_Summary summary = whole.contents.summary;
+  CHECK(summary.width == 41 && summary.height == 7 && summary.wire_count == 3);
+  CHECK(summary.parts.size == 10);
+  CHECK(summary.parts.data[0].kind == 35 && summary.parts.data[0].count == 135);
+  blueprint_drop_Browsed(&browsed.ok);
+
+  browsed = blueprint_browse(literal(barracks), &(blueprint_Limits){286, INT64_MAX});
+  CHECK(browsed.kind == blueprint_BrowsedOrRefusal_ok && browsed.ok.entries.size == 1);
+  blueprint_Contents contents = browsed.ok.entries.data[0].contents;
+  CHECK(contents.kind == blueprint_Contents_refused);
+  CHECK(contents.refused == blueprint_Refusal_too_many_cells);
+  blueprint_drop_Browsed(&browsed.ok);
+}
+
 static void test_null_lists(void) {
   blueprint_Text code = round_trip(&(blueprint_Building){0});
   blueprint_drop_Text(&code);
@@ -127,6 +152,10 @@ static void test_null_lists(void) {
   blueprint_GatheredOrRefusal gathered = blueprint_gather((blueprint_Bytes){NULL, 0}, 0);
   CHECK(gathered.kind == blueprint_GatheredOrRefusal_ok && gathered.ok.entries.size == 0);
   blueprint_drop_Gathered(&gathered.ok);
+
+  blueprint_BrowsedOrRefusal browsed = blueprint_browse((blueprint_Bytes){NULL, 0}, &no_limits);
+  CHECK(browsed.kind == blueprint_BrowsedOrRefusal_ok && browsed.ok.entries.size == 0);
+  blueprint_drop_Browsed(&browsed.ok);
 }
 
 static void test_clipboard_that_is_not_utf8(void) {
@@ -189,6 +218,14 @@ static blueprint_TryStatus try_gather(blueprint_Heap *heap, blueprint_Bytes past
   return blueprint_TRY(heap, blueprint_drop_Gathered(&gathered.ok));
 }
 
+static blueprint_TryStatus try_browse(blueprint_Heap *heap, blueprint_Bytes pasted) {
+  static blueprint_BrowsedOrRefusal browsed;
+  blueprint_TryStatus status = blueprint_TRY(heap, browsed = blueprint_browse(pasted, &no_limits));
+  if (status != blueprint_RETURNED) return status;
+  CHECK(browsed.kind == blueprint_BrowsedOrRefusal_ok);
+  return blueprint_TRY(heap, blueprint_drop_Browsed(&browsed.ok));
+}
+
 static void test_game_survives_every_bad_facing(void) {
   for (int facing = 0; facing <= UINT8_MAX; facing++) {
     blueprint_Building building = one_part(facing);
@@ -230,14 +267,15 @@ static void test_game_survives_lack_of_memory(void) {
   size_t held_for_code = bytes_held;
   blueprint_Bytes chat = sample_chat();
 
-  enum { ENCODE, DECODE, SPLIT, GATHER };
-  for (int call = ENCODE; call <= GATHER; call++) {
+  enum { ENCODE, DECODE, SPLIT, GATHER, BROWSE };
+  for (int call = ENCODE; call <= BROWSE; call++) {
     for (size_t limit = 1;; limit += 64) {
       blueprint_Heap heap = {.limit = limit};
       blueprint_TryStatus status = call == ENCODE   ? try_encode(&heap, &building)
                                    : call == DECODE ? try_decode(&heap, bytes_of(code))
                                    : call == SPLIT  ? try_split(&heap, literal(barracks))
-                                                    : try_gather(&heap, chat);
+                                   : call == GATHER ? try_gather(&heap, chat)
+                                                    : try_browse(&heap, chat);
       CHECK(heap.size == 0 && bytes_held == held_for_code);
       if (limit > 1 && status == blueprint_RETURNED) break;
       CHECK(status == blueprint_OUT_OF_MEMORY && limit < 1 << 20);
@@ -281,6 +319,7 @@ static void test_large_towns_keep_their_repeats(void) {
 static void *run_each_call(void *unused) {
   test_small_building();
   test_splitting_and_gathering();
+  test_browsing();
   return unused;
 }
 
@@ -306,6 +345,7 @@ int main(void) {
   RUN(test_small_building);
   CHECK(peak_bytes > 0);  // If the library didn't use this allocator, no leak would show.
   RUN(test_splitting_and_gathering);
+  RUN(test_browsing);
   RUN(test_null_lists);
   RUN(test_clipboard_that_is_not_utf8);
   RUN(test_bad_facing_aborts);
