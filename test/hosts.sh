@@ -44,7 +44,8 @@ test "$status" = 1
 dist/demo split 108 < hosts/c/barracks.code | diff hosts/c/barracks.code -
 dist/demo split 64 < hosts/c/barracks.code > dist/pieces.txt
 sort -r dist/pieces.txt | sed 's/.*/[20:15] Ann: `&`./' > dist/chat.txt
-test "$(dist/demo gather < dist/chat.txt)" = '1: a code of 108 characters'
+barracks='a code of 108 characters: 41 by 7, 287 parts and 3 wires'
+test "$(dist/demo gather < dist/chat.txt)" = "1: $barracks"
 dist/demo pick 1 < dist/chat.txt | diff dist/pasted.txt -
 test "$(echo hello BPM | dist/demo gather)" = 'no codes or pieces'
 
@@ -56,6 +57,27 @@ test "$(dist/demo gather < dist/partial.txt)" = '1: a set of 4 pieces that lacks
 damaged words: 1'
 refuses pick 1 < dist/partial.txt
 grep -qx "that's a set of 4 pieces that lacks 1 to 2, 4" dist/refusal.txt
+
+# The list says what each code holds, or else why not, and its numbers are the ones to pick by.
+test "$(sed 's/.*/[20:14] try `&`. BP1 oops/' hosts/c/barracks.code | dist/demo gather)" = \
+  "1: $barracks
+damaged words: 1"
+
+{
+  echo BP9bbqYcEGk BP1cbbabbabbcdDKFob BP11260p1260paaaadPKXcj BP1dcaaaahGOokg
+  printf 'a.\nwire 0,0 0,0\n' | dist/demo copy
+  head -n 1 dist/pieces.txt
+  cat hosts/c/barracks.code
+} > dist/evening.txt
+test "$(dist/demo gather < dist/evening.txt)" = \
+  "1: a code of 11 characters: that code is from another version of the game
+2: a code of 19 characters: that code doesn't describe a building
+3: a code of 23 characters: that building has too many cells
+4: a code of 15 characters: 3 by 2, 0 parts and 0 wires
+5: a code of 20 characters: 2 by 1, 1 part and 1 wire
+6: a set of 4 pieces that lacks 2 to 4
+7: $barracks"
+dist/demo pick 7 < dist/evening.txt | diff dist/pasted.txt -
 
 refuses split 63 < hosts/c/barracks.code
 refuses split 64x < hosts/c/barracks.code

@@ -145,12 +145,6 @@ static void split(int64_t limit) {
   blueprint_drop_TextList(&messages.ok);
 }
 
-static blueprint_Gathered read_chat(void) {
-  blueprint_GatheredOrRefusal gathered = blueprint_gather(read_clipboard(), limits.max_work);
-  if (gathered.kind != blueprint_GatheredOrRefusal_ok) refuse(gathered.failed);
-  return gathered.ok;
-}
-
 static void describe(FILE *out, const blueprint_Entry *entry) {
   if (entry->kind == blueprint_Entry_code) {
     fprintf(out, "a code of %zu characters", entry->code.size);
@@ -164,30 +158,52 @@ static void describe(FILE *out, const blueprint_Entry *entry) {
       if (gap.last > gap.first) fprintf(out, " to %" PRId64, gap.last);
     }
   }
+}
 
-  fputc('\n', out);
+static const char *plural(int64_t count) { return count == 1 ? "" : "s"; }
+
+static void print_contents(const blueprint_Contents *contents) {
+  if (contents->kind == blueprint_Contents_summary) {
+    const blueprint_Summary *summary = &contents->summary;
+    int64_t parts = 0;
+    for (size_t i = 0; i < summary->parts.size; i++) parts += summary->parts.data[i].count;
+    printf(": %d by %d, %" PRId64 " part%s and %" PRId64 " wire%s", summary->width, summary->height,
+           parts, plural(parts), summary->wire_count, plural(summary->wire_count));
+  } else if (contents->kind == blueprint_Contents_refused) {
+    blueprint_Str why = blueprint_explain(contents->refused);
+    printf(": %.*s", (int)why.size, why.data);
+  }
 }
 
 static void gather(void) {
-  blueprint_Gathered gathered = read_chat();
-  if (gathered.entries.size == 0) puts("no codes or pieces");
-  for (size_t i = 0; i < gathered.entries.size; i++) {
+  blueprint_BrowsedOrRefusal result = blueprint_browse(read_clipboard(), &limits);
+  if (result.kind != blueprint_BrowsedOrRefusal_ok) refuse(result.failed);
+
+  blueprint_Browsed browsed = result.ok;
+  if (browsed.entries.size == 0) puts("no codes or pieces");
+  for (size_t i = 0; i < browsed.entries.size; i++) {
     printf("%zu: ", i + 1);
-    describe(stdout, &gathered.entries.data[i]);
+    describe(stdout, &browsed.entries.data[i].entry);
+    print_contents(&browsed.entries.data[i].contents);
+    putchar('\n');
   }
 
-  if (gathered.damaged_words > 0) printf("damaged words: %" PRId64 "\n", gathered.damaged_words);
-  blueprint_drop_Gathered(&gathered);
+  if (browsed.damaged_words > 0) printf("damaged words: %" PRId64 "\n", browsed.damaged_words);
+  blueprint_drop_Browsed(&browsed);
 }
 
 // Pastes the entry that `gather` lists under this number.
 static void pick(int64_t number) {
-  blueprint_Gathered gathered = read_chat();
+  blueprint_GatheredOrRefusal result = blueprint_gather(read_clipboard(), limits.max_work);
+  if (result.kind != blueprint_GatheredOrRefusal_ok) refuse(result.failed);
+
+  blueprint_Gathered gathered = result.ok;
   if (number < 1 || (uint64_t)number > gathered.entries.size) quit("the chat has no such entry");
   const blueprint_Entry *entry = &gathered.entries.data[number - 1];
   if (entry->kind != blueprint_Entry_code) {
     fputs("that's ", stderr);
     describe(stderr, entry);
+    fputc('\n', stderr);
     exit(1);
   }
 
