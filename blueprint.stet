@@ -29,12 +29,29 @@ pub data Limits {
   max_work: Int,
 }
 
-spec fn Limits.allow(self, pasted: [u8], plan: Plan) -> Bool {
+spec fn work_of(pasted: [u8], plan: Plan) -> Int {
   cells = plan.extent.width * plan.extent.height
   filled = plan.fills.sum(fill => fill.rect.width * fill.rect.height)
   stamped = plan.stamps.sum(stamp => stamp.target.width * stamp.target.height)
   wires = plan.wiring.sum(link => if link is :repeat(run) { run.count } else { 1 })
-  cells <= @max_cells and pasted.size + cells + filled + stamped + wires <= @max_work
+  pasted.size + cells + filled + stamped + wires
+}
+
+spec fn Limits.allow(self, pasted: [u8], plan: Plan) -> Bool {
+  plan.extent.width * plan.extent.height <= @max_cells and work_of(pasted, plan) <= @max_work
+}
+
+// The work of decoding an entry, or 0 if no grid would be built for it.
+spec fn Limits.work_on(self, entry: Entry) -> Int {
+  if entry is :code(code) and format.read(code) returns plan and @allow(code, plan) {
+    work_of(code, plan)
+  } else {
+    0
+  }
+}
+
+spec fn Limits.crowd_out(self, entry: Entry, entries: [Entry]) -> Bool {
+  budget.total_up_to(entries.map(other => @work_on(other)), @work_on(entry)) > 16 * @max_work
 }
 
 spec fn Limits.have_room_for(self, building: Building, code: [u8]) -> Bool {
@@ -71,7 +88,27 @@ pub type Contents =
   // The entry is an unfinished or spoiled set.
   | no_code
 
+// Whether these are the contents that I'd get by picking the entry.
+spec fn is_right_for(contents: Contents, entry: Entry, limits: Limits) -> Bool {
+  :code(code) = entry else return contents == :no_code
+  match contents {
+    :summary(summary) => decode(code, limits) returns picked
+      and summary.width == picked.building.width
+      and summary.height == picked.building.height
+      and summary.wire_count == picked.building.wires.size
+      and summary.parts == picked.parts
+    :refused(refusal) => decode(code, limits) fails why and why == refusal
+    :no_code => false
+  }
+}
+
 pub data BrowsedEntry { entry: Entry, contents: Contents }
+
+spec fn work_behind(entries: [BrowsedEntry], limits: Limits) -> Int {
+  entries.sum(listed => {
+    if listed.contents == :refused(:too_much_work) { 0 } else { limits.work_on(listed.entry) }
+  })
+}
 
 pub data Browsed {
   // These are the entries that gathering gives, in the same order.
@@ -242,12 +279,43 @@ export fn gather(pasted: [u8], max_work: Int) -> Gathered fails Refusal {
 // A short code can take the whole work limit, and a chat can have thousands of them. So the codes
 // share a budget of 16 times that limit, cheapest first, and any others are too much work.
 export fn browse(pasted: [u8], limits: Limits) -> Browsed fails Refusal {
+  claim never panics
+  claim terminates
+
+  claim if pasted.size > limits.max_work {
+    fails :too_much_work and words.find never called
+  } else {
+    succeeds
+  }
+
+  // Browsing lists everything that gathering does, in the same order.
+  claim if succeeds {
+    plain = gather(pasted, limits.max_work)
+    result.entries.map(listed => listed.entry) == plain.entries
+      and result.damaged_words == plain.damaged_words
+  }
+
+  // A summary is just what I get by picking that code. So is a refusal, unless that code and the
+  // ones that cost no more are over the budget together.
+  claim if succeeds {
+    every listed in result.entries {
+      is_right_for(listed.contents, listed.entry, limits)
+        or (listed.contents == :refused(:too_much_work)
+          and limits.crowd_out(listed.entry, gather(pasted, limits.max_work).entries))
+    }
+  }
+
+  // However many codes a chat has, those that were looked into take no more than the budget.
+  claim if succeeds { work_behind(result.entries, limits) <= 16 * limits.max_work }
+
   gathered = gather(pasted, limits.max_work)
   costs = gathered.entries.map(entry => cost_of(entry, limits))
   chosen = budget.choose(costs, budget_factor * i128(limits.max_work))
 
   var listed = List<BrowsedEntry>()
   for at, entry in gathered.entries {
+    invariant work_behind(listed, limits) <= budget.total_chosen(costs, chosen[..at])
+
     contents = if chosen[at] { look_into(entry, limits) } else { :refused(:too_much_work) }
     listed.push(BrowsedEntry { entry, contents })
   }
@@ -269,12 +337,16 @@ fn admit(pasted: [u8], limits: Limits) -> Plan fails Refusal {
 
 // Returns the work of decoding an entry, or 0 if that would build nothing.
 fn cost_of(entry: Entry, limits: Limits) -> Int {
+  claim result == limits.work_on(entry) and result >= 0
+
   :code(code) = entry else return 0
   plan = admit(code, limits) catch _ { return 0 }
   code.size + Int(plan.work())
 }
 
 fn look_into(entry: Entry, limits: Limits) -> Contents {
+  claim is_right_for(result, entry, limits)
+
   :code(code) = entry else return :no_code
   Decoded { building, parts } = decode(code, limits) catch refusal { return :refused(refusal) }
   :summary(Summary {
