@@ -25,7 +25,6 @@ pub fn choose(costs: [Int], budget: i128) -> List<Bool> {
   spec rising = jobs.map(job => costs.get(job) else 0)
   prove is_permutation(jobs, range_list(0, costs.size))
   prove range_list(0, costs.size).map(job => costs.get(job) else 0) == costs
-  prove is_permutation(rising, costs)
   for done, job in jobs {
     invariant 0 <= left and total_chosen(costs, chosen) <= budget - left
     invariant budget - left == rising[..done].sum()
@@ -57,6 +56,4 @@ proof fn first_are_counted(costs: [Int], order: [Int], count: Int, most: Int) {
 
   permutation_sum(order, costs, cost => if cost <= most { cost } else { 0 })
   prove order == order[..count] + order[count..]
-  prove total_up_to(order[..count], most) == order[..count].sum()
-  prove total_up_to(order[count..], most) >= 0
 }
