@@ -2,9 +2,9 @@
 
 ## Open questions
 - Is 16 times the work limit the right budget for browsing? The ticket gives every code a summary,
-  but a megabyte of chat holds 37,000 codes that each take the whole work limit, and expanding them
-  all would hang the game for a quarter of an hour. Rule 4 outranks that, so the costliest codes of
-  such a chat get no summary. A larger budget would mean a longer stall.
+  but a megabyte of chat holds over 30,000 codes that each take the whole work limit, and expanding
+  them all would hang the game for minutes. Rule 4 outranks that, so the costliest codes of such a
+  chat get no summary. Browsing one takes about 0.3 s, and a larger budget would stall for longer.
 
 ## Rules that must always hold
 1. My friend gets exactly what I built: every part, every direction and every wire.

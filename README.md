@@ -27,7 +27,7 @@ dist/demo copy < hosts/c/barracks.txt     # Prints the code.
 dist/demo paste < hosts/c/barracks.code   # Prints the grid, the wires and the parts list.
 
 dist/demo split 64 < hosts/c/barracks.code > dist/chat.txt   # Prints four pieces.
-dist/demo gather < dist/chat.txt   # Lists the codes in a chat log, and names any missing pieces.
+dist/demo gather < dist/chat.txt   # Says what each code in a chat log holds, and what's missing.
 dist/demo pick 1 < dist/chat.txt   # Pastes the first of them.
 ```
 
@@ -131,8 +131,34 @@ if (gathered.kind == blueprint_GatheredOrRefusal_ok) {
 - A hostile megabyte took about 10 ms to gather, and up to 50 MB. `blueprint_explain` has words for
   both calls' refusals.
 
+## Say what each code holds
+`blueprint_browse` gives the entries that gathering does, and with each whole code a *summary*: its
+size, its number of wires and its parts list. Pass it the limits that you decode with. A summary has
+no cells or wires, so still decode the code that the player picks.
+```c
+blueprint_BrowsedOrRefusal browsed = blueprint_browse(pasted, &limits);
+if (browsed.kind == blueprint_BrowsedOrRefusal_ok) {
+  for (size_t i = 0; i < browsed.ok.entries.size; i++) {
+    const blueprint_BrowsedEntry *listed = &browsed.ok.entries.data[i];
+    show_entry(&listed->entry);  // This is just as in gathering.
+    switch (listed->contents.kind) {
+      case blueprint_Contents_summary: show_summary(&listed->contents.summary); break;
+      case blueprint_Contents_refused: show(blueprint_explain(listed->contents.refused)); break;
+      case blueprint_Contents_no_code: break;  // It's an unfinished or spoiled set.
+    }
+  }
+
+  blueprint_drop_Browsed(&browsed.ok);
+}
+```
+- **The codes in one paste share a *budget* of 16 times `max_work`,** since each has to be expanded,
+  and a chat can hold thousands that each take the whole limit. Under the limits above, that's
+  enough for about a hundred towns of 256 by 256. Past it, the costliest codes are listed as
+  `too_much_work`. Let the player pick those anyway, since decoding one alone may succeed.
+- Under those limits, a hostile megabyte took about 0.3 s to browse, and up to 50 MB.
+
 ## How sure is it?
-The main claims are on the four calls in blueprint.stet, and in proved.stet. They suppose that C
+The main claims are on the five calls in blueprint.stet, and in proved.stet. They suppose that C
 passes valid values, and that memory and stack don't run out.
 
 **Proved of encoding,** for any building with fewer than 2^32 wires:
@@ -170,6 +196,16 @@ passes valid values, and that memory and stack don't run out.
 - A set with two different pieces in one place is spoiled. Any other that lacks pieces is
   unfinished, with its count and exactly the missing numbers, as rising ranges.
 
+**Proved of browsing,** for any pasted bytes and any limits:
+- It ends, and doesn't abort. It refuses just the pastes that gathering does, without looking for
+  words, and otherwise gives gathering's entries in the same order, and its count of damaged words.
+- A summary has exactly the width, height, number of wires and parts list that decoding that code
+  gives under those limits. Each whole code has a summary or a refusal, and no other entry does.
+- A refusal is the one that decoding gives. The one exception is `too_much_work` for a code that,
+  together with the others that cost no more, is over the budget.
+- The work of the codes that have a summary, or that were refused for a loose wire, adds up to no
+  more than the budget.
+
 **Checked on every call:** that each facing that C passes is one of the four, that a refusal is one
 of the eight, and that there are fewer than 2^32 wires. Otherwise the call aborts. Gathering checks
 that a set's pieces join into an intact code with their fingerprint, or else calls the set spoiled.
@@ -190,6 +226,9 @@ So a mix of pieces can give a wrong building only if it matches 62 bits of the r
   plus 8 KB, and to a loose 1,000 ns a unit plus 20 ms.
 - That gathering takes time and memory only in proportion to the paste's length. Hostile chats are
   held to the same bounds, with a unit for each byte.
-- That all four calls work on a thread with 64 KB of stack.
+- That browsing takes time only in proportion to the paste's length plus the budget, and holds one
+  grid at a time, on megabytes of short and costly codes. Which of several equally costly codes get
+  the last of the budget is only tested too.
+- That all five calls work on a thread with 64 KB of stack.
 - That calls from C leak nothing, and that `blueprint_TRY` lets a game survive a bad facing, a bad
   refusal or a lack of memory.

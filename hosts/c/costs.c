@@ -335,7 +335,7 @@ static void write_mirrors(int64_t key) {
   WRITE(256, 255, 1, key, 1, 4, 256, 255, 1, 2, 1, 256, 255, 0, 0, 2, 256, 255, 0, 0, 0);
 }
 
-// Browses a megabyte of such codes. Expanding them all would take from a minute to a quarter hour.
+// Browses a megabyte of such codes. Expanding them all would hang the game.
 static void check_flood(const char *name, void write_code(int64_t key), size_t summaries) {
   size_t count = 0;
   for (; chat_size < MEGABYTE - 64; count++) {
