@@ -159,16 +159,18 @@ if (browsed.kind == blueprint_BrowsedOrRefusal_ok) {
 
 ## How sure is it?
 The main claims are on the five calls in blueprint.stet, and in proved.stet. They suppose that C
-passes valid values, and that memory and stack don't run out.
+passes valid values, and that memory and stack don't run out. A code or a piece is *intact* if its
+checksum is right. A *set* is the pieces that one code was split into.
 
 **Proved of encoding,** for any building with fewer than 2^32 wires:
 - It ends, and doesn't abort. It refuses a building exactly when the number of cells is wrong or a
   wire lacks a part at one end, and then it names a real flaw.
 - The code has only letters and digits. Decoding it gives back every part, direction and wire, with
   the wires in the same order, under any limits that allow its cells and the work given above.
-- The code would be longer if the encoder drew any one of its repeats or mirrors with rectangles, or
-  drew them all that way. It would also be longer with any one repeat of wires spelled out. That's
-  with the rectangles that this encoder picks, and a better choice of them may beat the code.
+- Each repeat or mirror shortens the code, and so do all of them together, compared with the
+  rectangles that this encoder would draw instead. Those aren't always the best, so a crowded
+  building's code can be longer than a plain list of its cells.
+- The code would be longer with any one repeat of wires spelled out.
 
 **Proved of decoding,** for any pasted bytes and any limits:
 - It ends, and doesn't abort.
@@ -188,37 +190,43 @@ passes valid values, and that memory and stack don't run out.
 
 **Proved of gathering,** for any pasted bytes and any work limit:
 - It ends, and doesn't abort. It refuses just the pastes that are longer than the limit, and doesn't
-  look for words in those.
-- If each message from a splitting is a word of the paste, in any order and among any talk, that
-  exact code is listed. The one exception is a paste that also has a piece with that code's
-  fingerprint but other contents.
-- Each intact code in the paste is listed, and no code twice. Each set has an entry.
-- A set with two different pieces in one place is spoiled. Any other that lacks pieces is
-  unfinished, with its count and exactly the missing numbers, as rising ranges.
+  search those.
+- If all of a code's messages are pasted, in any order and among any talk, that exact code is
+  listed. The one exception is a paste that also has a forged piece of that code.
+- Each intact code in the paste is listed, and no code twice.
+- A set with two different pieces in one place is listed as spoiled. Any other that lacks pieces is
+  listed as unfinished, with its count and exactly the missing numbers, as rising ranges.
+
+Those rules cover only a code or a piece that's on one line, with no ASCII letter or digit touching
+either end. Any other isn't found, so put a space or a newline between pastes.
 
 **Proved of browsing,** for any pasted bytes and any limits:
-- It ends, and doesn't abort. It refuses just the pastes that gathering does, without looking for
-  words, and otherwise gives gathering's entries in the same order, and its count of damaged words.
+- It ends, and doesn't abort. It refuses just the pastes that gathering does, and doesn't search
+  those. Otherwise it gives gathering's entries in the same order, and its count of damaged words.
 - A summary has exactly the width, height, number of wires and parts list that decoding that code
   gives under those limits. Each whole code has a summary or a refusal, and no other entry does.
-- A refusal is the one that decoding gives. The one exception is `too_much_work` for a code that,
-  together with the others that cost no more, is over the budget.
-- The work of the codes that have a summary, or that were refused for a loose wire, adds up to no
-  more than the budget.
+- A refusal is the one that decoding gives, unless the budget runs out. A code may be listed as
+  `too_much_work` if it and the others that cost no more are over the budget together. So even a
+  small code can lose its summary to a flood of smaller ones.
+- The work of the codes that have a summary, or that were refused for a bad wire, adds up to no more
+  than the budget.
 
-**Checked on every call:** that each facing that C passes is one of the four, that a refusal is one
-of the eight, and that there are fewer than 2^32 wires. Otherwise the call aborts. Gathering checks
-that a set's pieces join into an intact code with their fingerprint, or else calls the set spoiled.
-So a mix of pieces can give a wrong building only if it matches 62 bits of the right one's SHA-256.
+**Checked on every call:**
+- `blueprint_encode` aborts on a facing above 3, or on 2^32 wires or more. `blueprint_explain`
+  aborts on a number that isn't a refusal.
+- A set's pieces have to join into an intact code with the fingerprint that they carry, or else the
+  set is spoiled. So a mix of pieces can give a wrong building only if it matches 62 bits of the
+  right one's SHA-256.
 
 **Only tested:**
 - That the encoder finds the rectangles, repeats and mirrors that you'd expect, such as the copied
-  half of a random floor plan, or the rooms of a town. It can miss some. Its speed is only measured.
+  half of a random floor plan, or the rooms of a town. It can miss some, and in a base of thousands
+  of small blocks it can miss most, even at 224 by 224. Its speed is only measured.
 - That a code with a changed, missing, doubled or swapped character, or one that's cut short, is
   refused. The checksum is a CRC-32, which catches accidents and not forgery.
 - That a mistyped or cut piece isn't used, and that other buildings' pieces get other fingerprints.
-- The order of the entries, that a set is listed only once, and the count of damaged words, against
-  a plain model on random chats.
+- The order of the entries, that no set is listed twice, that two spoiled or unfinished sets never
+  share an entry, and the count of damaged words, against a plain model on random chats.
 - That codes mean what FORMAT.md says, against a second, plain decoder in the tests. A piece's
   layout is tested against one that was worked out by hand.
 - That a code over a limit takes time and memory only in proportion to its length, and any other
