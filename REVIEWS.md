@@ -65,3 +65,69 @@ own refusal.** Only forged codes do this.
 - **One turned floor tile spoils a mirror.** A mirrored 32 by 32 plan went from 244 characters to 448.
 - **A facing of 4 aborts the game** in `blueprint_encode`, outside `blueprint_TRY`.
 - **Wires have no limit but work.** `BP1bbbabbacbaab19230OXXSauh` gives one part and 1,000,001 wires.
+
+## 2027-01-08, second review, at 636f45d
+The code hasn't changed since the review above, so its two bugs are still open.
+
+### What was tried
+All of it went through the C library or the demo, looking where that review didn't.
+- Copied and mirrored halves of twelve patterns, villages of repeated houses on empty, plain and
+  checkered ground, and walls, lamps and rivers across tiled floors and rooms, up to 256 by 256.
+- 1,400 random tilings up to 65,536 cells, both square and thin, and 18 larger ones, for time.
+- Repeated wiring in several orders, and lists of a million wires. None took over 0.4 s.
+- Eight threads at once, each encoding, splitting, browsing, decoding and surviving a bad facing in
+  `blueprint_TRY`, with the caller under AddressSanitizer. Each chat was freed straight after.
+- Null lists, sides of 0, garbage in empty cells, the largest kind, the lowest and highest limits,
+  and every prefix of the barracks beside an unreadable page. The header as C99, C11, C17 and C++.
+- Codes inside links, markup, color escapes and Unicode spaces, and odd wire lines in the demo.
+
+Every grid came back exactly, and nothing crashed, hung or leaked.
+
+### Bug
+**A curved wall or a river across a repeating floor loses the repeats and mirrors below it, even an
+exactly mirrored half, from 97 by 97.** Unlike bug 1 above, these codes have only dozens of repeats,
+and the round walls encode in under a second.
+- Input: give `demo copy` this round wall on a checkered floor. It's symmetric both ways.
+  ```python
+  n = 211
+  r = n // 2
+  for y in range(n):
+      print("".join("#" if round(((x - r) ** 2 + (y - r) ** 2) ** 0.5) == r else "ab"[(x + y) % 2]
+                    for x in range(n)))
+  ```
+- Right answer: about the code of its top r + 1 rows, plus one mirror. SPEC.md says that mirrored
+  halves and repeated blocks are found, and NOTES.md that the effort is "enough for about 320 by
+  320". README allows that some are missed, but warns of a large loss only for thousands of small
+  blocks. The last column is the program's own code for the top rows with that mirror added by hand,
+  and those codes decode to the same grids.
+- What it did: the codes were over 1.5 times that long for 63 of the 112 odd sizes from 33 to 255.
+
+  | n | Characters | Messages of 2,000 | Top rows and one mirror |
+  |-|-|-|-|
+  | 97 | 706 | 1 | 281 |
+  | 161 | 1,935 | 1 | 345 |
+  | 211 | 3,520 | 2 | 383 |
+  | 253 | 4,548 | 3 | 572 |
+
+- Ordinary rooms do it too. This base's bottom half is an exact copy of its top, which takes 4,159
+  characters alone. With one repeat added that's 4,171, but the program gave 6,820. With the bottom
+  mirrored it gave 8,000.
+  ```python
+  room = "####+### #bb___l_ #_______ #_______ #___t___ #_______ #c______ #c_____s".split()
+  from math import sin
+  for y in [*range(128)] * 2:
+      print("".join("~" if abs(x - 128 - 85 * sin(y / 28)) < 3 else room[y % 8][x % 8]
+                    for x in range(256)))
+  ```
+- So do 43 identical 9 by 9 houses along a diagonal road, at 256 by 256. They took 415 characters on
+  a plain floor and 10,717 on a checkered one. Scattered at random on that floor, 50 took 673.
+
+### Known gaps, for the owner to decide
+- **Repeated wiring is found only if the game lists the wires in a regular order.** 1,024 identical
+  rooms with six wires each took 172 characters room by room, and 41,286 with the list shuffled, as
+  a hash table would give it. README says that the order is kept, but not to sort the wires first.
+- **Copying can take 20 s at 256 by 256,** and the game can't cancel it. That was three designs of
+  16 by 5 blocks, in two kinds of part, with one cell in 20 redrawn at random. README says "seconds".
+- **Decoding blames the code for what follows it.** The barracks with a full stop, a no-break space
+  or C's zero byte after them were "cut short or mistyped", so a player would ask for the code
+  again. NOTES.md says only that they're refused. Gathering finds the code in all three.
