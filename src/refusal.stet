@@ -8,4 +8,5 @@ pub table Refusal | message: Str {
   too_much_work   | "that code would take too much work to expand"
   only_a_piece    | "that's one piece of a longer code"
   limit_too_low   | "messages that short have no room for a code"
+  other_text      | "there's other text around that code"
 }

@@ -40,6 +40,9 @@ status=0
 dist/demo copy < hosts/c/barracks.txt >&- 2> dist/refusal.txt || status=$?
 test "$status" = 1
 
+sed 's/$/./' hosts/c/barracks.code | refuses paste
+grep -qx "there's other text around that code" dist/refusal.txt
+
 # A code goes through a chat in pieces, which come back in any order.
 dist/demo split 108 < hosts/c/barracks.code | diff hosts/c/barracks.code -
 dist/demo split 64 < hosts/c/barracks.code > dist/pieces.txt

@@ -248,10 +248,11 @@ static void test_refusals_keep_their_numbers(void) {
   CHECK(blueprint_Refusal_damaged == 2 && blueprint_Refusal_malformed == 3);
   CHECK(blueprint_Refusal_too_many_cells == 4 && blueprint_Refusal_too_much_work == 5);
   CHECK(blueprint_Refusal_only_a_piece == 6 && blueprint_Refusal_limit_too_low == 7);
+  CHECK(blueprint_Refusal_other_text == 8);
 }
 
 static void test_game_survives_bad_refusal(void) {
-  CHECK(blueprint_TRY(NULL, blueprint_explain(blueprint_Refusal_limit_too_low + 1)) ==
+  CHECK(blueprint_TRY(NULL, blueprint_explain(blueprint_Refusal_other_text + 1)) ==
         blueprint_PANICKED);
 }
 
