@@ -187,6 +187,12 @@ export fn decode(pasted: [u8], limits: Limits) -> Decoded fails Refusal {
     fails :only_a_piece
   }
 
+  // A good code or piece is never blamed for the text around it.
+  claim (fails :other_text) == (pasted.size <= limits.max_work and words.has_other_text(pasted))
+  claim if fails :damaged | :not_a_code {
+    every word in words.all_in(pasted) { not words.is_intact(word) }
+  }
+
   building = admit(pasted, limits).expand()
   parts = parts_list(building.cells)
   Decoded { building, parts }
@@ -202,6 +208,12 @@ export fn split(code: [u8], limit: Int) -> List<Text> fails Refusal {
   claim if succeeds { words.is_intact_code(code.trim()) }
   claim if limit >= 64 and words.is_intact_code(code.trim()) and code.size <= 600_000_000_000 {
     succeeds
+  }
+
+  // A good code or piece is never blamed for the text around it.
+  claim (fails :other_text) == (limit >= 64 and words.has_other_text(code))
+  claim if fails :damaged | :not_a_code {
+    every word in words.all_in(code) { not words.is_intact(word) }
   }
 
   // No message is longer than my chat allows, or has anything that it would take for markup.

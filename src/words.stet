@@ -35,6 +35,13 @@ pub spec fn is_intact_code(text: [u8]) -> Bool {
     and pieces.read(text) is none
 }
 
+pub spec fn is_intact(text: [u8]) -> Bool { is_intact_code(text) or pieces.read(text) is not none }
+
+// Whether a code or a piece is one of the paste's words, and isn't all that it has besides spaces.
+pub spec fn has_other_text(pasted: [u8]) -> Bool {
+  any word in all_in(pasted) { is_intact(word) and word != pasted.trim() }
+}
+
 // Returns none for ordinary talk.
 pub fn classify(word: [u8]) -> Word? {
   claim (result is some(:code(_))) == is_intact_code(word)
