@@ -22,6 +22,8 @@
 9. When the list shows a summary, that's exactly the size, the number of wires and the parts that I
    get by picking that code.
 10. Browsing lists everything that gathering does, in the same order.
+11. I'm never told that a paste was cut short or mistyped, or isn't a code, when an intact code or
+    piece is one of its words.
 
 ## Other rules
 ### Buildings and codes
@@ -37,8 +39,9 @@
   and takes 45,000 and 8 s. Empty cells count toward the size.
 
 ### Decoding
-- ASCII spaces and newlines around a pasted code are ignored, but count as work. Any other text
-  around it, or a space inside it, gets it refused.
+- ASCII spaces, tabs, form feeds and newlines around a pasted code are ignored, but count as work.
+- A paste that has an intact code or piece as one of its words, and anything else besides those
+  spaces, is refused for its other text, whatever that code holds. A second code is other text too.
 - A paste that's longer than the work limit is refused unread, as too much work. Otherwise, a code
   that's over both limits is refused for its cells.
 - Wires have no limit but work. So under README's limits, a forged code of 27 characters gives one
@@ -50,7 +53,7 @@
 - A code is *intact* if it begins with `BP` and a digit, has only letters and digits, passes its
   check and isn't a piece. It may be of any version, and needn't describe a building.
 - A limit under 64 is refused first, even for a code that would fit. Spaces around the code are
-  ignored, as in decoding.
+  ignored, and other text is refused, as in decoding.
 - The same code and limit always give the same messages.
 - A set can have up to 52^6 - 1 pieces, which is enough for a code of 600 GB under any limit. A code
   that needs more is refused as too much work.

@@ -73,6 +73,8 @@ int main(void) {
   each cell, plus its length and its wires. The costliest hostile codes that we tried took about
   110 ns for each unit of work, and under 100 bytes a unit plus 8 KB. For a code that's over a
   limit, only the bytes pasted count toward those costs.
+- **Decode and split take a code by itself.** With a full stop, backticks or a zero byte, it's
+  refused as `other_text`. Pass such a paste to `blueprint_gather`, which finds the code in it.
 - **A pasted code can name any kind of part,** so check the parts list before you build.
 - **Give one fixed facing to parts that don't turn,** such as floors and walls. A mirror turns any
   kind that the building has facing both ways. So one floor tile that faces south, among floors that
@@ -179,11 +181,16 @@ checksum is right. A *set* is the pieces that one code was split into.
   and wires than `max_work`.
 - A decoded grid has width times height cells, and a part at both ends of every wire.
 - The parts list has each kind in the grid once, in order, with its exact count.
-- An intact piece that's within the work limit is refused as a piece.
+- An intact piece that's by itself, and within the work limit, is refused as a piece.
+- A paste that's within the work limit is refused as `other_text` exactly when one of its words is
+  an intact code or piece, and it has more than ASCII spaces around that word. A paste with such a
+  word is never called cut short, mistyped or not a code. A *word* is a longest run of ASCII letters
+  and digits.
 
 **Proved of splitting,** for any bytes and any limit:
 - It ends, and doesn't abort. It refuses a limit under 64 and anything but an intact code, and takes
   any other code of up to 600 GB.
+- Under a limit of 64 or more, the rule for `other_text` is the same as in decoding.
 - No message is longer than the limit, and each has only letters and digits.
 - A code that fits is one message, unchanged. Any other, of L characters, takes L / (limit - 32)
   pieces, rounded up, and they're numbered from 1.

@@ -231,6 +231,7 @@ export fn split(code: [u8], limit: Int) -> List<Text> fails Refusal {
   }
 
   if limit < lowest_limit { fail :limit_too_low }
+  if words.is_among_other_text(code) { fail :other_text }
   word = words.classify(code.trim()) else fail :not_a_code
   whole = match word {
     :code(text) => text

@@ -4,6 +4,7 @@ import crc
 import ./numerals { is_alphanumeric, six_letters }
 import ./pieces
 import ./refusal { Refusal }
+import ./words
 
 pub const prefix = "BP"
 const header = "{prefix}1"
@@ -20,6 +21,7 @@ pub fn seal(body: [u8]) -> List<u8> {
 
 // Returns a code's body. Chats often add spaces or a newline around a code, so those are ignored.
 pub fn open(pasted: [u8]) -> [u8] fails Refusal {
+  if words.is_among_other_text(pasted) { fail :other_text }
   code = pasted.trim()
   if not code.starts_with(prefix) { fail :not_a_code }
 

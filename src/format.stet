@@ -45,6 +45,12 @@ pub fn write(plan: Plan) -> List<u8> {
 
 pub fn read(pasted: [u8]) -> Plan fails Refusal {
   claim if succeeds { result.is_in_bounds() }
+  claim if envelope.open(pasted) fails why {
+    fails refusal and refusal == why
+  } else {
+    succeeds or fails :malformed
+  }
+
   claim every plan: Plan {
     if envelope.open(pasted) returns text and is_body_of(plan, text) { succeeds and result == plan }
   }
@@ -119,6 +125,7 @@ fn write_palette(edit out: List<u8>, palette: Palette) {
 }
 
 fn read_palette(edit reader: Reader, extent: Extent) -> Palette fails Refusal {
+  claim succeeds or fails :malformed
   claim if succeeds { result.parts.size <= extent.area() }
   claim every palette: Palette {
     if starts_with_palette(old reader.rest, palette, extent) {
@@ -198,6 +205,7 @@ fn write_fill(edit out: List<u8>, fill: Fill, next_cell: Area, extent: Extent, l
 }
 
 fn read_fills(edit reader: Reader, extent: Extent, last_tile: u32) -> List<Fill> fails Refusal {
+  claim succeeds or fails :malformed
   claim if succeeds {
     every fill in result { extent.holds(fill.rect) and fill.tile <= last_tile }
   }
@@ -249,6 +257,7 @@ spec fn starts_with_fills(text: [u8], fills: [Fill], extent: Extent, last_tile: 
 
 fn read_fill(edit reader: Reader, next_cell: Area, extent: Extent, last_tile: u32) -> Fill
     fails Refusal {
+  claim succeeds or fails :malformed
   claim if succeeds { extent.holds(result.rect) and result.tile <= last_tile }
   claim every fill: Fill {
     if starts_with_fill(old reader.rest, fill, next_cell, extent, last_tile) {
@@ -330,6 +339,7 @@ fn write_stamp(edit out: List<u8>, stamp: Stamp, previous: Area, extent: Extent)
 }
 
 fn read_stamps(edit reader: Reader, extent: Extent) -> List<Stamp> fails Refusal {
+  claim succeeds or fails :malformed
   claim if succeeds { result.size <= extent.area() }
   claim if succeeds { result.all(stamp => stamp.fits(extent)) }
   claim every written: List<Stamp> {
@@ -373,6 +383,7 @@ spec fn starts_with_stamps(text: [u8], stamps: [Stamp], extent: Extent) -> Bool 
 }
 
 fn read_stamp(edit reader: Reader, previous: Area, extent: Extent) -> Stamp fails Refusal {
+  claim succeeds or fails :malformed
   claim if succeeds { result.fits(extent) }
   claim every written: Stamp {
     text = stamp_text(written, previous, extent)
@@ -435,6 +446,7 @@ pub fn link_size(link: Link) -> Size {
 }
 
 fn read_wiring(edit reader: Reader) -> List<Link> fails Refusal {
+  claim succeeds or fails :malformed
   claim every written: List<Link> {
     if starts_with_wiring(old reader.rest, written) {
       succeeds and result == written and old reader.rest == wiring_text(written) + reader.rest
@@ -472,6 +484,7 @@ spec fn starts_with_wiring(text: [u8], links: [Link]) -> Bool {
 }
 
 fn read_link(edit reader: Reader) -> Link fails Refusal {
+  claim succeeds or fails :malformed
   claim every link: Link {
     if (old reader.rest).starts_with(link_text(link)) {
       succeeds and result == link and old reader.rest == link_text(link) + reader.rest
@@ -491,6 +504,7 @@ fn read_link(edit reader: Reader) -> Link fails Refusal {
 
 // Returns the rectangle of this size whose first cell is the given one, if it's inside the grid.
 fn place(extent: Extent, cell: Int, size: Extent) -> Rect fails Refusal {
+  claim succeeds or fails :malformed
   claim if succeeds { extent.holds(result) and 0 <= cell < extent.area() }
   claim every wanted: Rect {
     if extent.holds(wanted)

@@ -138,6 +138,7 @@ pub fn unzigzag(number: Number) -> Int {
 pub data Reader { rest: [u8] }
 
 pub fn Reader.number(edit self) -> Number fails Refusal {
+  claim succeeds or fails :malformed
   claim if succeeds { @rest.size < old @rest.size }
   claim every number: Number {
     if (old @rest).starts_with(numeral(number)) {
@@ -179,6 +180,7 @@ pub fn Reader.number(edit self) -> Number fails Refusal {
 }
 
 pub fn Reader.number_up_to(edit self, largest: Int) -> Number fails Refusal {
+  claim succeeds or fails :malformed
   claim if succeeds { result <= largest and @rest.size < old @rest.size }
   claim every number: Number {
     if number <= largest and (old @rest).starts_with(numeral(number)) {

@@ -29,7 +29,8 @@ test "anything but an intact code is refused" {
   limit = each(64, 2000)
   expect split(barracks[..107] + "h", limit) fails :damaged
   expect split(split(barracks, 107)[each(0, 1)], limit) fails :only_a_piece
-  expect split(each("", "hello", "BP", "`{barracks}`"), limit) fails :not_a_code
+  expect split(each("", "hello", "BP"), limit) fails :not_a_code
+  expect split("`{barracks}`", limit) fails :other_text
 }
 
 test "text that gathering couldn't find is refused, even with a right check" {
@@ -47,7 +48,7 @@ test "decoding refuses each piece as a piece, and still refuses a code between b
     expect decode(message, roomy) fails :only_a_piece
   }
 
-  expect decode("`{barracks}`", roomy) fails :not_a_code
+  expect decode("`{barracks}`", roomy) fails :other_text
 }
 
 test "at every length and limit, the pieces are few, fit, and spell the code in order" {

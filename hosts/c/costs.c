@@ -276,6 +276,9 @@ static void check_chat(const char *name, size_t entries, int kind) {
 
   blueprint_Limits limits = {INT64_MAX, pasted.size};
   CHECK(browse_within(name, pasted, limits, entries, pasted.size) == 0);
+
+  // Decoding searches a chat too, to say why it's refused.
+  CHECK(decode_within(name, pasted, limits, pasted.size) != ACCEPTED);
 }
 
 static void test_chats_of_words(int64_t size) {
