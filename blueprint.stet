@@ -11,7 +11,7 @@ import ./src/numerals { is_alphanumeric }
 import ./src/pieces { Count }
 import ./src/plan { Plan }
 import ./src/refusal { Refusal }
-import ./src/savings { needs_its_runs, needs_its_stamps }
+import ./src/savings { beats_a_plain_list, needs_its_runs, needs_its_stamps }
 import ./src/spelling { code_size }
 import ./src/wiring { max_wires, unroll }
 import ./src/words
@@ -154,6 +154,9 @@ export fn encode(building: Building) -> Text fails Flaw {
       and needs_its_stamps(plan, Grid.of(building))
       and needs_its_runs(plan.wiring, unroll(plan.wiring))
   }
+
+  // My code is never longer than a plain list of my building's cells and its wires.
+  claim if succeeds { beats_a_plain_list(format.read(result), Grid.of(building)) }
 
   if building.cells.size != Int(building.width) * building.height { fail :wrong_cell_count }
   if building.find_loose_wire() is some(position) { fail :loose_wire(position) }

@@ -9,7 +9,7 @@ import ./format
 import ./geometry { Rect }
 import ./grid { Grid }
 import ./plan { Plan }
-import ./savings { needs_its_runs, needs_its_stamps, size_with }
+import ./savings { beats_a_plain_list, needs_its_runs, needs_its_stamps, size_with }
 import ./spelling { can_spell, code_size }
 import ./stamp { Stamp }
 import ./stamp_search { propose_stamps }
@@ -38,6 +38,7 @@ pub fn plan_for(building: Building) -> Plan {
   claim result.expand() == building
   claim result.work() <= 11 * building.cells.size + building.wires.size
   claim needs_its_stamps(result, Grid.of(building))
+  claim beats_a_plain_list(result, Grid.of(building))
   claim needs_its_runs(result.wiring, unroll(result.wiring))
 
   draft = Draft.of(building)

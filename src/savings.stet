@@ -5,8 +5,9 @@
 
 import ./fill_search { find_fills }
 import ./grid { Grid }
+import ./numerals { numeral }
 import ./plan { Plan }
-import ./spelling { code_size, wiring_text }
+import ./spelling { code_size, counted, palette_text, wiring_text }
 import ./stamp { Stamp }
 import ./wiring { Hop, Link, wires_in }
 
@@ -28,6 +29,24 @@ pub spec fn size_with(stamps: [Stamp], grid: Grid, wiring: [Link]) -> Int {
   if not (grid.is_sound() and targets.all(rect => grid.extent.holds(rect))) { return 0 }
   fills = find_fills(grid, targets)
   code_size(Plan { extent: grid.extent, palette: grid.palette, fills, stamps, wiring })
+}
+
+// The length of the code that has one tile for each cell in turn, and no stamps.
+pub spec fn plain_size(grid: Grid, wiring: [Link]) -> Int {
+  opaque
+
+  body = numeral(grid.extent.width)
+    + numeral(grid.extent.height)
+    + palette_text(grid.palette.parts)
+    + counted(grid.tiles.map(tile => numeral(tile)))
+    + counted([])
+    + wiring_text(wiring)
+  3 + body.size + 6
+}
+
+// Whether the code is no longer than that plain list, and is shorter if it has a stamp.
+pub spec fn beats_a_plain_list(plan: Plan, grid: Grid) -> Bool {
+  code_size(plan) + Int(not plan.stamps.is_empty()) <= plain_size(grid, plan.wiring)
 }
 
 // Whether the list of wires would be longer with any one of its repeats spelled out.
