@@ -24,15 +24,17 @@
 10. Browsing lists everything that gathering does, in the same order.
 11. I'm never told that a paste was cut short or mistyped, or isn't a code, when an intact code or
     piece is one of its words.
+12. My code is never longer than a plain list of my building's cells and its wires.
 
 ## Other rules
 ### Buildings and codes
 - A grid is flat, with four facings. A game with floors can lay them side by side.
 - A grid may have no cells. Empty margins are kept, and not trimmed.
 - A wire is just its two ends, with no color or socket. It may be doubled, or join a part to itself.
-- Rule 2 is judged against the encoder's own rectangles, since the best ones are costly to find. So
-  `BP1gjcedhndecgajecb1zccbmfc1ecckcbIbidaacaglSj` has a mirror, though other rectangles alone would
-  draw it in 4 fewer characters.
+- The *plain list* has one tile for each cell in turn, even an empty one. It wins a tie.
+- Rule 2 is judged against the encoder's own rectangles and the plain list, since the best
+  rectangles are costly to find. So `BP1gjcedhndecgajecb1zccbmfc1ecckcbIbidaacaglSj` has a mirror,
+  though other rectangles alone would draw it in 4 fewer characters.
 - The encoder weighs only the most promising repeats and mirrors, as many as a fixed effort allows.
   The game can't set that effort, or cancel a call. It's enough for about 320 by 320: a town of five
   room designs takes 5,600 characters at 384 by 384, but at 448 by 448 it loses most of its repeats,

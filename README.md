@@ -170,8 +170,9 @@ checksum is right. A *set* is the pieces that one code was split into.
 - The code has only letters and digits. Decoding it gives back every part, direction and wire, with
   the wires in the same order, under any limits that allow its cells and the work given above.
 - Each repeat or mirror shortens the code, and so do all of them together, compared with the
-  rectangles that this encoder would draw instead. Those aren't always the best, so a crowded
-  building's code can be longer than a plain list of its cells.
+  rectangles that this encoder would draw instead. Those aren't always the best.
+- The code is no longer than a plain list that has one tile for each cell, and the same wires. If it
+  has a repeat or a mirror, it's shorter.
 - The code would be longer with any one repeat of wires spelled out.
 
 **Proved of decoding,** for any pasted bytes and any limits:

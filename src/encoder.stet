@@ -4,12 +4,12 @@
 // shortens the code. Each is judged by writing the whole code with it and without it.
 
 import ./building { Building }
-import ./fill_search { find_fills }
+import ./fill_search { find_fills, list_cells }
 import ./format
 import ./geometry { Rect }
 import ./grid { Grid }
 import ./plan { Plan }
-import ./savings { beats_a_plain_list, needs_its_runs, needs_its_stamps, size_with }
+import ./savings { beats_a_plain_list, needs_its_runs, needs_its_stamps, plain_size, size_with }
 import ./spelling { can_spell, code_size }
 import ./stamp { Stamp }
 import ./stamp_search { propose_stamps }
@@ -42,20 +42,52 @@ pub fn plan_for(building: Building) -> Plan {
   claim needs_its_runs(result.wiring, unroll(result.wiring))
 
   draft = Draft.of(building)
-  proposed = propose_stamps(draft.grid)
-  judged = draft.affordable(proposed)
-  plan = draft.plan(draft.worthwhile(judged))
+  searched = draft.searched_plan()
+  plain = draft.plain_plan()
+
+  // Among crowded parts, rectangles can cost more than the cells that they paint.
+  plan = if format.write(searched).size < format.write(plain).size { searched } else { plain }
 
   // These are the two halves of `expand`.
   prove plan.cells() == building.cells by { prove plan.draws(draft.grid) }
   prove wiring.from_hops(unroll(plan.wiring), plan.extent) == building.wires
 
-  prove judged == proposed[..judged.size]
-  prove judged.sum(stamp => stamp.target.area()) <= proposed.sum(stamp => stamp.target.area())
-  prove plan.stamps.sum(stamp => stamp.target.area()) <= 4 * building.cells.size
-  prove plan.fills.sum(fill => fill.rect.area()) <= 6 * building.cells.size
   prove plan.wiring.sum(link => link.wire_count()) == building.wires.size
   plan
+}
+
+// Whether the plan says what the draft does, and can be spelled and expanded with bounded work.
+spec fn Draft.is_met_by(self, plan: Plan) -> Bool {
+  can_spell(plan)
+    and plan.draws(@grid)
+    and plan.palette == @grid.palette
+    and plan.wiring == @wiring
+    and plan.stamps.sum(stamp => stamp.target.area()) <= 4 * @grid.tiles.size
+    and plan.fills.sum(fill => fill.rect.area()) <= 6 * @grid.tiles.size
+}
+
+fn Draft.searched_plan(self) -> Plan {
+  proved require @can_use([])
+
+  claim never panics
+  claim terminates
+  claim @is_met_by(result) and needs_its_stamps(result, @grid)
+
+  proposed = propose_stamps(@grid)
+  judged = @affordable(proposed)
+  prove judged == proposed[..judged.size]
+  prove judged.sum(stamp => stamp.target.area()) <= proposed.sum(stamp => stamp.target.area())
+  @plan(@worthwhile(judged))
+}
+
+fn Draft.plain_plan(self) -> Plan {
+  proved require @can_use([])
+
+  claim never panics
+  claim @is_met_by(result) and result.stamps.is_empty()
+  claim code_size(result) == plain_size(@grid, @wiring)
+
+  Plan { extent: @grid.extent, palette: @grid.palette, fills: list_cells(@grid), wiring: @wiring }
 }
 
 // Whether any choice of these stamps can be spelled.

@@ -6,9 +6,10 @@
 
 import ./geometry { Edge, Extent, Rect }
 import ./grid { Grid }
+import ./numerals { numeral }
 import ./palette { Tile, empty }
 import ./plan { Fill, painted }
-import ./spelling { can_spell_fills, cell_after }
+import ./spelling { can_spell_fills, cell_after, fill_texts }
 
 // No cell is painted more often than this, so a code's work stays in proportion to its grid, even
 // for a hundred walls inside one another.
@@ -63,6 +64,37 @@ pub fn find_fills(grid: Grid, stamped: [Rect]) -> List<Fill> {
     fill = Fill { rect: canvas.best_rect(Rect.of_cell(x, y), tile), tile }
     canvas.paint(fill)
     fills.push(fill)
+  }
+
+  fills
+}
+
+// Returns a fill for each cell in turn, even the empty ones.
+pub fn list_cells(grid: Grid) -> List<Fill> {
+  proved require grid.is_sound()
+
+  claim never panics
+  claim can_spell_fills(result, grid.extent, grid.palette.parts.size)
+  claim result.sum(fill => fill.rect.area()) == grid.tiles.size
+  claim every cell, tile in grid.tiles { painted(grid.extent, result, cell) == tile }
+  claim fill_texts(result, grid.extent, grid.palette.parts.size)
+    == grid.tiles.map(tile => numeral(tile))
+
+  var fills = List<Fill>()
+  for cell, tile in grid.tiles {
+    invariant fills.size == cell and fills.sum(fill => fill.rect.area()) == cell
+    invariant every at, fill in fills {
+      fill.tile == grid.tiles[at]
+        and fill.rect.width == 1
+        and fill.rect.height == 1
+        and grid.extent.holds(fill.rect)
+        and spelling.first_cell(fill.rect, grid.extent) == at
+    }
+
+    invariant every at in 0..cell { painted(grid.extent, fills, at) == grid.tiles[at] }
+
+    (x, y) = grid.extent.locate(cell)
+    fills.push(Fill { rect: Rect.of_cell(x, y), tile })
   }
 
   fills

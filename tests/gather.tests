@@ -78,7 +78,7 @@ test "missing and cut pieces are named, and can be pasted later" {
 test "a piece of a building that differs in one cell is of another set" {
   var other = factory()
   other.cells[4095] = none
-  expect encode(other).size == 4762
+  expect encode(other).size == 4155
   expect entries_in(split(factory_code(), 1000)[..4] + split(encode(other), 1000)[4..])
     == [lacking(5, [(5, 5)]), lacking(5, [(1, 4)])]
 }
@@ -101,7 +101,7 @@ test "a code that comes both whole and in pieces is listed at the earlier place"
 test "a forged piece spoils its set, beside the real one or in its place" {
   code = factory_code()
   sent = split(code, 1000)
-  forgery = forged(code, 5, 2, "x".repeat(953))
+  forgery = forged(code, 5, 2, "x".repeat(831))
   expect entries_in(sent + [forgery]) == [:spoiled]
   expect entries_in([forgery] + sent) == [:spoiled]
   expect entries_in([sent[0], forgery] + sent[2..]) == [:spoiled]

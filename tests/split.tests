@@ -15,7 +15,7 @@ test "a code that doesn't fit is cut into pieces" {
   expect split("\t{barracks}\n", 64) == split(barracks, 64)
 
   code = factory_code()
-  expect code.size == 4763
+  expect code.size == 4155
   expect split(code, 2000).size == 3
   expect split(code, 1000).size == 5
 }
