@@ -32,3 +32,38 @@ test "a crowded building takes no more than a list of its cells" {
   expect code_size(with_a_copy) <= 280
   expect code_size(factory()) <= 4155
 }
+
+// A round wall on a checkered floor, whose side is odd. Any rows below it are more wall.
+fn arena(side: Int, rows_below: Int = 0) -> Building {
+  radius = side / 2
+  base(side, side + rows_below, (x, y) => {
+    distance = F64((x - radius).pow(2) + (y - radius).pow(2)).sqrt()
+    if y >= side or distance.round() == F64(radius) { 35 } else { 97 + (x + y) % 2 }
+  })
+}
+
+test "an arena takes about as much as its top half and a mirror" {
+  set_time_limit(120s)
+  (side, most) = each((97, 421), (161, 517), (211, 574), (253, 858))
+  expect code_size(arena(side)) <= most
+}
+
+test "an arena's lower half is found though the whole isn't symmetric" {
+  set_time_limit(120s)
+  expect code_size(arena(211, rows_below: 1)) <= 586
+}
+
+const room = [
+  "####+###", "#bb___l_", "#_______", "#_______", "#___t___", "#_______", "#c______", "#c_____s",
+]
+
+test "a copied or mirrored half is found below a river" {
+  set_time_limit(120s)
+  is_mirrored = each(false, true)
+  river = base(256, 256, (x, row) => {
+    y = if is_mirrored { min(row, 255 - row) } else { row % 128 }
+    if (F64(x - 128) - 85.0 * (F64(y) / 28.0).sin()).abs() < 3.0 { 126 } else { room[y % 8][x % 8] }
+  })
+
+  expect code_size(river) <= 4600
+}
