@@ -1,5 +1,6 @@
 // Buildings that are given by a formula, and the lengths that their codes should keep to.
 
+import random
 import /blueprint { Limits, decode, encode }
 import /src/building { Building, Part }
 import ./samples { factory }
@@ -66,4 +67,49 @@ test "a copied or mirrored half is found below a river" {
   })
 
   expect code_size(river) <= 4600
+}
+
+// A floor of one random block, with a ring, a river or a slanting road across it.
+fn crossed_floor(edit rng: random.Rng, width: Int, height: Int) -> Building {
+  (across, down) = (2 + rng.below(7), 2 + rng.below(7))
+  block = List.filled_by(across * down, _ => rng.below(6))
+  (shape, thickness, bend) = (rng.below(3), 0.5 + 2.0 * rng.float(), 3.0 + 6.0 * rng.float())
+  base(width, height, (x, y) => {
+    (east, south) = (2.0 * F64(x) / F64(width) - 1.0, 2.0 * F64(y) / F64(height) - 1.0)
+    distance = match shape {
+      0 => (east * east + south * south).sqrt() - 0.95
+      1 => east - 0.7 * (bend * south / 2.0).sin()
+      else => east - south * bend / 6.0
+    }
+
+    if distance.abs() * F64(width) / 2.0 < thickness {
+      9
+    } else {
+      block[y % down * across + x % across]
+    }
+  })
+}
+
+fn stacked(top: Building, bottom: Building) -> Building {
+  Building { ..top, height: top.height + bottom.height, cells: top.cells + bottom.cells }
+}
+
+fn upside_down(building: Building) -> Building {
+  rows = building.cells.chunks(building.width).list().reversed()
+  Building { ..building, cells: rows.flat_map(row => copy row) }
+}
+
+test "what's above a part of a base doesn't make that part cost more" {
+  set_time_limit(120s)
+  var rng = random.new(u64(each(0..24)))
+  (width, height) = (64 + rng.below(128), 48 + rng.below(48))
+  top = crossed_floor(edit rng, width, height)
+  other = crossed_floor(edit rng, width, height)
+  alone = code_size(top)
+  expect code_size(stacked(top, other)) <= (alone + code_size(other)) * 5 / 4
+
+  // The last row keeps the whole from being symmetric.
+  wall = base(width, 1, (_, _) => 10)
+  expect code_size(stacked(stacked(top, top), wall)) <= alone * 5 / 4 + 20
+  expect code_size(stacked(stacked(top, upside_down(top)), wall)) <= alone * 5 / 4 + 20
 }
