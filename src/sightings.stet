@@ -25,13 +25,18 @@ pub fn Sightings.add(edit self, sighting: Sighting) {
   bucket.next = (bucket.next + 1) % bucket_size
 }
 
-// Visits each fingerprint's sightings in turn, the newest first.
-pub inline fn Sightings.each_of(self, fingerprints: [u32], visit: fn(Sighting)) {
+// Returns each fingerprint's sightings in turn, the newest first.
+pub fn Sightings.of(self, fingerprints: [u32]) -> List<Sighting> {
+  claim result.size <= bucket_size * fingerprints.size
+
+  var found = List<Sighting>()
   for fingerprint in fingerprints {
     bucket = @buckets[fingerprint % @buckets.size]
     for turn in reverse 0..bucket_size {
       sighting = bucket.slots[(bucket.next + turn) % bucket_size] else break
-      if sighting.fingerprint == fingerprint { visit(sighting) }
+      if sighting.fingerprint == fingerprint { found.push(sighting) }
     }
   }
+
+  found
 }

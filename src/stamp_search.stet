@@ -7,21 +7,20 @@
 // Every cell of a stamp matches a source that comes earlier in reading order, so any choice among
 // the stamps restores the grid.
 
+import ./coverage { limit_overlap, max_coverage }
 import ./geometry { Edge, Extent, Rect, Side, max_side }
 import ./grid { Grid }
 import ./palette { Tile, empty }
 import ./sightings { Sighting, Sightings }
 import ./stamp { Images, Stamp, Style, images_of }
 
-// Together, the stamps cover at most this many times the grid, which bounds the code's work.
-pub const max_coverage = 4
-
 // A stamp takes about as many characters as this many fills.
 const min_corners = 2
 
-// The search ends early once it has compared this many cells, so no grid takes quadratic time.
+// The search earns its comparisons as it goes, and passes over corners while it's in debt. So no
+// grid takes quadratic time, and the top of one can't use up the bottom's share.
 const base_comparisons = 1 << 22
-const comparisons_per_cell = 128
+const comparisons_per_cell = 1024
 
 // The 3 by 3 cells around one, in reading order.
 type Patch = [Tile; 9]
@@ -43,7 +42,6 @@ type Search {
   is_corner: List<Bool>,
   is_covered: List<Bool>,
   comparisons_left: Int,
-  coverage_left: Int,
 }
 
 // Returns the stamps that cover the most corners first.
@@ -60,18 +58,16 @@ pub fn propose_stamps(grid: Grid) -> List<Stamp> {
   corners = search.is_corner.count(is_corner => is_corner)
   var sightings = Sightings(corners * Style.all.size * fingerprints_per_corner)
   for cell in 0..grid.tiles.size {
-    invariant proposals.size <= cell
-    invariant search.coverage_left >= 0
-    invariant search.coverage_left + proposals.sum(proposal => proposal.stamp.target.area())
-      == max_coverage * grid.extent.area()
+    invariant search.comparisons_left <= base_comparisons + comparisons_per_cell * cell
     invariant every proposal in proposals { grid.agrees_with(search.images, proposal.stamp) }
 
     (x, y) = grid.extent.locate(cell)
     patch = patch_around(grid, x, y)
-    if search.is_corner[cell] and not search.is_covered[cell] {
+    search.comparisons_left += comparisons_per_cell
+    if search.is_corner[cell] and not search.is_covered[cell] and search.comparisons_left > 0 {
       wanted = search.fingerprints(patch, :repeat, x, y)
       if search.best_match(sightings, wanted, x, y) is some(proposal) {
-        search.cover(proposal.stamp.target)
+        grid.extent.fill(edit search.is_covered, proposal.stamp.target, true)
         proposals.push(proposal)
       }
     }
@@ -86,7 +82,8 @@ pub fn propose_stamps(grid: Grid) -> List<Stamp> {
     }
   }
 
-  proposals.sorted_by(proposal => -proposal.corners).map(proposal => proposal.stamp)
+  ranked = proposals.sorted_by(proposal => -proposal.corners)
+  limit_overlap(grid, ranked.map(proposal => proposal.stamp))
 }
 
 fn patch_around(grid: Grid, x: Side, y: Side) -> Patch {
@@ -131,8 +128,7 @@ fn Search.new(grid: Grid) -> Search {
       is_corner(patch_around(grid, x, y))
     }),
     is_covered: List.filled(area, false),
-    comparisons_left: base_comparisons + comparisons_per_cell * area,
-    coverage_left: max_coverage * area,
+    comparisons_left: base_comparisons,
   }
 }
 
@@ -189,12 +185,15 @@ fn Search.best_match(
   y: Side,
 ) -> Proposal? {
   proved require @is_sound(), x < @grid.extent.width, y < @grid.extent.height
+  proved require @comparisons_left > 0
 
   claim never panics
+  claim @comparisons_left <= old @comparisons_left
   claim if result is some(found) { @grid.agrees_with(@images, found.stamp) }
 
   var best: Proposal? = none
-  sightings.each_of(wanted, seen => {
+  for tried, seen in sightings.of(wanted) {
+    invariant -tried * max_side * max_side < @comparisons_left <= old @comparisons_left
     invariant if best is some(found) { @grid.agrees_with(@images, found.stamp) }
 
     seed = Stamp {
@@ -204,16 +203,15 @@ fn Search.best_match(
       source_y: seen.y,
     }
 
-    if not @matches(seed, seed.target) { return }
+    if not @matches(seed, seed.target) { continue }
 
-    proposal = @appraise(seed, @grow(seed))
-    if proposal.new_corners < min_corners or proposal.stamp.target.area() > @coverage_left {
-      return
-    }
-
-    if best is some(rival) and rival.merit() >= proposal.merit() { return }
+    matched = @grow(seed)
+    @comparisons_left -= matched.area()
+    proposal = @appraise(seed, matched)
+    if proposal.new_corners < min_corners { continue }
+    if best is some(rival) and rival.merit() >= proposal.merit() { continue }
     best = proposal
-  })
+  }
 
   best
 }
@@ -222,7 +220,7 @@ fn Search.best_match(
 fn Proposal.merit(self) -> (Int, Int) { (@new_corners, @corners) }
 
 // Moves each edge of the seed's target outward in turn, until none of them can move.
-fn Search.grow(edit self, seed: Stamp) -> Rect {
+fn Search.grow(self, seed: Stamp) -> Rect {
   proved require @is_sound()
   proved require @grid.agrees_in(@images, seed, seed.target)
 
@@ -259,16 +257,13 @@ spec fn moves_left(extent: Extent, rect: Rect, can_move: [Bool; 4]) -> Int {
 }
 
 // Whether the stamp would get every cell of the strip right, if it reached that far.
-fn Search.matches(edit self, stamp: Stamp, strip: Rect) -> Bool {
+fn Search.matches(self, stamp: Stamp, strip: Rect) -> Bool {
   proved require @is_sound(), @grid.extent.holds(strip)
 
   claim never panics
   claim if result and strip.width > 0 and strip.height > 0 {
     @grid.agrees_in(@images, stamp, strip)
   }
-
-  if strip.area() > @comparisons_left { return false }
-  @comparisons_left -= strip.area()
 
   for y in strip.y..strip.bottom() {
     for x in strip.x..strip.right() {
@@ -305,9 +300,4 @@ fn Search.appraise(self, seed: Stamp, matched: Rect) -> Proposal {
   prove @grid.agrees_at(@images, seed, target.x, target.y)
   prove @grid.agrees_at(@images, seed, target.right() - 1, target.bottom() - 1)
   Proposal { stamp: seed.with_target(target), corners, new_corners }
-}
-
-fn Search.cover(edit self, rect: Rect) {
-  @coverage_left -= rect.area()
-  @grid.extent.fill(edit @is_covered, rect, true)
 }
