@@ -1,4 +1,4 @@
-// What the C tests share: a check that ends the run, and an allocator that counts.
+// What the C tests share: a check that ends the run, a hash, and an allocator that counts.
 
 #include "blueprint.h"
 
@@ -13,6 +13,11 @@
       exit(1);                                                                \
     }                                                                         \
   } while (0)
+
+static inline uint32_t scramble(uint32_t a, uint32_t b) {
+  uint64_t bits = ((uint64_t)a << 32 | b) * 0x9e3779b97f4a7c15;
+  return (bits ^ bits >> 29) * 0xbf58476d1ce4e5b9 >> 32;
+}
 
 // How many bytes the library holds, and the most that it has held.
 static size_t bytes_held, peak_bytes;

@@ -286,11 +286,6 @@ static void test_game_survives_lack_of_memory(void) {
   blueprint_drop_Text(&code);
 }
 
-static uint32_t scramble(uint32_t a, uint32_t b) {
-  uint64_t bits = ((uint64_t)a << 32 | b) * 0x9e3779b97f4a7c15;
-  return (bits ^ bits >> 29) * 0xbf58476d1ce4e5b9 >> 32;
-}
-
 // A town of 8 by 8 rooms can always be written with a letter for each cell of each design, and a
 // repeat of at most 8 characters for each room.
 static void check_town_uses_repeats(int side, int designs) {

@@ -1,0 +1,81 @@
+// Encodes large bases of repeated blocks, and checks how long each code is and how long it took.
+
+#include "checks.h"
+
+#include <time.h>
+
+// Time is counted in yardsticks, so that the bounds hold on a slow machine too. One is the time that
+// it takes to encode 256 by 256 cells with nothing to repeat.
+static double yardstick = 1;
+
+typedef struct {
+  size_t characters;
+  double yardsticks;
+} Cost;
+
+// Returns what a square base costs, having checked that its code decodes to the same grid.
+static Cost cost_of(const char *name, int side, uint32_t kind_at(int x, int y)) {
+  size_t area = (size_t)side * side;
+  blueprint_PartOrNone *cells = malloc(area * sizeof *cells);
+  CHECK(cells);
+  for (size_t i = 0; i < area; i++) {
+    cells[i] = (blueprint_PartOrNone){true, {.kind = kind_at(i % side, i / side)}};
+  }
+
+  blueprint_Building building = {.width = side, .height = side, .cells = {cells, area, 0}};
+  clock_t started = clock();
+  blueprint_TextOrFlaw code = blueprint_encode(&building);
+  double seconds = (double)(clock() - started) / CLOCKS_PER_SEC;
+  CHECK(code.kind == blueprint_TextOrFlaw_ok);
+  Cost cost = {code.ok.size, seconds / yardstick};
+  printf("%-12s side %3d %7zu characters %6.2f s\n", name, side, cost.characters, seconds);
+
+  blueprint_Limits limits = {.max_cells = area, .max_work = 11 * area + code.ok.size};
+  blueprint_Bytes pasted = {(const uint8_t *)code.ok.data, code.ok.size};
+  blueprint_DecodedOrRefusal decoded = blueprint_decode(pasted, &limits);
+  CHECK(decoded.kind == blueprint_DecodedOrRefusal_ok);
+  CHECK(decoded.ok.building.width == side && decoded.ok.building.height == side);
+  for (size_t i = 0; i < area; i++) {
+    blueprint_PartOrNone cell = decoded.ok.building.cells.data[i];
+    CHECK(cell.is_some && cell.value.kind == cells[i].value.kind);
+    CHECK(cell.value.facing == blueprint_Facing_north);
+  }
+
+  blueprint_drop_Decoded(&decoded.ok);
+  blueprint_drop_Text(&code.ok);
+  free(cells);
+  return cost;
+}
+
+static uint32_t crowded(int x, int y) { return scramble(x, y) % 12; }
+
+static void set_yardstick(void) {
+  double seconds = 0;
+  for (int run = 0; run < 8; run++) seconds += cost_of("yardstick", 256, crowded).yardsticks;
+  yardstick = seconds / 8;
+}
+
+static uint32_t cube_mod(uint64_t number, uint32_t modulus) {
+  return number * number * number % modulus;
+}
+
+static uint32_t small_blocks(int x, int y) {
+  uint32_t design = cube_mod(64 * (y / 4) + x / 4, 4099) % 8;
+  return 65 + cube_mod(16 * design + 4 * (y % 4) + x % 4, 4099) % 26;
+}
+
+static void test_small_blocks_keep_their_repeats(void) {
+  int sides[] = {224, 256, 320};
+  size_t most_characters[] = {8500, 11000, 17000};
+  for (int i = 0; i < 3; i++) {
+    Cost cost = cost_of("small blocks", sides[i], small_blocks);
+    CHECK(cost.characters <= most_characters[i]);
+    CHECK(cost.yardsticks <= 20);
+  }
+}
+
+int main(void) {
+  set_yardstick();
+  test_small_blocks_keep_their_repeats();
+  puts("The bases are within their bounds.");
+}
