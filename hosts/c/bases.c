@@ -74,8 +74,35 @@ static void test_small_blocks_keep_their_repeats(void) {
   }
 }
 
+// What `random_blocks` lays out. It picks each block's design, and each design's cells, at random.
+static struct {
+  uint32_t width, height, designs, kinds;
+} blocks;
+
+static uint32_t random_blocks(int x, int y) {
+  uint32_t design = scramble(x / blocks.width, y / blocks.height) % blocks.designs;
+  return scramble(1000 + design, y % blocks.height * blocks.width + x % blocks.width) % blocks.kinds;
+}
+
+static void test_codes_of_any_blocks_grow_as_the_area_does(void) {
+  for (int draw = 0; draw < 9; draw++) {
+    blocks.width = 3 + draw % 3;
+    blocks.height = 3 + draw / 3;
+    blocks.designs = 3 + scramble(draw, 1) % 30;
+    blocks.kinds = 4 + scramble(draw, 2) % 30;
+    size_t quarter = cost_of("any blocks", 160, random_blocks).characters;
+    size_t whole = cost_of("any blocks", 320, random_blocks).characters;
+    CHECK(whole <= 4 * quarter * 9 / 8);
+
+    // It can be written with a letter for each cell of each design, and a repeat for each block.
+    size_t block_area = blocks.width * blocks.height;
+    CHECK(whole <= blocks.designs * block_area + 8 * (320 * 320 / block_area));
+  }
+}
+
 int main(void) {
   set_yardstick();
+  test_codes_of_any_blocks_grow_as_the_area_does();
   test_small_blocks_keep_their_repeats();
   puts("The bases are within their bounds.");
 }
