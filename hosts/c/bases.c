@@ -74,6 +74,18 @@ static void test_small_blocks_keep_their_repeats(void) {
   }
 }
 
+static uint32_t changed_blocks(int x, int y) {
+  uint32_t design = cube_mod(16 * (y / 5) + x / 16 + 1000, 65537) % 3;
+  uint32_t kind = cube_mod(80 * design + 16 * (y % 5) + x % 16 + 200, 65537) % 2;
+  return cube_mod(256 * y + x, 65537) % 40 == 1 ? 1 - kind : kind;
+}
+
+static void test_blocks_with_scattered_changes_are_quick(void) {
+  Cost cost = cost_of("changed", 256, changed_blocks);
+  CHECK(cost.characters <= 22000);
+  CHECK(cost.yardsticks <= 25);
+}
+
 // What `random_blocks` lays out. It picks each block's design, and each design's cells, at random.
 static struct {
   uint32_t width, height, designs, kinds;
@@ -102,7 +114,8 @@ static void test_codes_of_any_blocks_grow_as_the_area_does(void) {
 
 int main(void) {
   set_yardstick();
-  test_codes_of_any_blocks_grow_as_the_area_does();
+  test_blocks_with_scattered_changes_are_quick();
   test_small_blocks_keep_their_repeats();
+  test_codes_of_any_blocks_grow_as_the_area_does();
   puts("The bases are within their bounds.");
 }
