@@ -88,10 +88,11 @@ static void test_blocks_with_scattered_changes_are_quick(void) {
 
 // What `random_blocks` lays out. It picks each block's design, and each design's cells, at random.
 static struct {
-  uint32_t width, height, designs, kinds;
+  uint32_t width, height, designs, kinds, changes_per_1000;
 } blocks;
 
 static uint32_t random_blocks(int x, int y) {
+  if (scramble(2000 + x, y) % 1000 < blocks.changes_per_1000) return scramble(x, y) % blocks.kinds;
   uint32_t design = scramble(x / blocks.width, y / blocks.height) % blocks.designs;
   return scramble(1000 + design, y % blocks.height * blocks.width + x % blocks.width) % blocks.kinds;
 }
@@ -102,6 +103,7 @@ static void test_codes_of_any_blocks_grow_as_the_area_does(void) {
     blocks.height = 3 + draw / 3;
     blocks.designs = 3 + scramble(draw, 1) % 30;
     blocks.kinds = 4 + scramble(draw, 2) % 30;
+    blocks.changes_per_1000 = 0;
     size_t quarter = cost_of("any blocks", 160, random_blocks).characters;
     size_t whole = cost_of("any blocks", 320, random_blocks).characters;
     CHECK(whole <= 4 * quarter * 9 / 8);
@@ -112,8 +114,20 @@ static void test_codes_of_any_blocks_grow_as_the_area_does(void) {
   }
 }
 
+static void test_no_changed_blocks_take_long(void) {
+  for (int draw = 0; draw < 6; draw++) {
+    blocks.width = 4 + scramble(draw, 3) % 13;
+    blocks.height = 4 + scramble(draw, 4) % 5;
+    blocks.designs = 1 + scramble(draw, 5) % 5;
+    blocks.kinds = 2 + draw % 3;
+    blocks.changes_per_1000 = 20 + scramble(draw, 6) % 60;
+    CHECK(cost_of("any changed", 256, random_blocks).yardsticks <= 45);
+  }
+}
+
 int main(void) {
   set_yardstick();
+  test_no_changed_blocks_take_long();
   test_blocks_with_scattered_changes_are_quick();
   test_small_blocks_keep_their_repeats();
   test_codes_of_any_blocks_grow_as_the_area_does();
