@@ -1,20 +1,22 @@
 // Chooses the instructions for a building.
 //
 // A stamp changes which fills are needed, even outside itself, so no estimate can say whether it
-// shortens the code. Each is judged by writing the whole code with it and without it.
+// shortens the code. Each is judged by the length of the whole code with it and without it.
 
 import ./building { Building }
 import ./fill_search { find_fills, list_cells }
 import ./format
 import ./geometry { Rect }
 import ./grid { Grid }
+import ./lengths { fills_length, stamps_length }
+import ./numerals { length_of, numeral }
 import ./plan { Plan }
 import ./savings { beats_a_plain_list, needs_its_runs, needs_its_stamps, plain_size, size_with }
-import ./spelling { can_spell, code_size }
+import ./spelling { can_spell, code_size, palette_text, wiring_text }
 import ./stamp { Stamp }
 import ./stamp_search { propose_stamps }
 import ./wire_search { find_links }
-import ./wiring { Link, max_wires, unroll }
+import ./wiring { Link, max_wires, unroll, wires_in }
 
 // Only as many stamps are judged as one round of trials can afford. A trial's effort is counted in
 // cells, and a character of its code takes about as long as 32 of those.
@@ -26,8 +28,9 @@ const min_trials = 8
 // may not even save time, since the longer code makes every trial costlier.
 const max_effort_per_round = 4 * effort_per_round
 
-// What a building's code has to say, whichever stamps it uses.
-type Draft { grid: Grid, wiring: List<Link> }
+// What a building's code has to say, whichever stamps it uses. `fixed_size` is the length of all of
+// the code but its fills and its stamps.
+type Draft { grid: Grid, wiring: List<Link>, fixed_size: Size }
 
 pub fn plan_for(building: Building) -> Plan {
   proved require building.is_sound(), building.wires.size <= max_wires
@@ -51,8 +54,6 @@ pub fn plan_for(building: Building) -> Plan {
   // These are the two halves of `expand`.
   prove plan.cells() == building.cells by { prove plan.draws(draft.grid) }
   prove wiring.from_hops(unroll(plan.wiring), plan.extent) == building.wires
-
-  prove plan.wiring.sum(link => link.wire_count()) == building.wires.size
   plan
 }
 
@@ -94,18 +95,31 @@ fn Draft.plain_plan(self) -> Plan {
 spec fn Draft.can_use(self, stamps: [Stamp]) -> Bool {
   @grid.is_sound()
     and @wiring.size <= max_wires
+    and @fixed_size == fixed_size_of(@grid, @wiring)
+    and @fixed_size <= 1 << 50
     and stamps.size <= @grid.tiles.size
     and stamps.all(stamp => stamp.fits(@grid.extent))
+}
+
+spec fn fixed_size_of(grid: Grid, wiring: [Link]) -> Int {
+  sides = numeral(grid.extent.width).size + numeral(grid.extent.height).size
+  3 + sides + palette_text(grid.palette.parts).size + wiring_text(wiring).size + 6
 }
 
 fn Draft.of(building: Building) -> Draft {
   proved require building.is_sound(), building.wires.size <= max_wires
 
   claim never panics
+  claim result.can_use([]) and result.grid == Grid.of(building)
+  claim wires_in(result.wiring) == building.wires.size
+  claim wiring.from_hops(unroll(result.wiring), result.grid.extent) == building.wires
+  claim needs_its_runs(result.wiring, unroll(result.wiring))
 
   grid = Grid.of(building)
   hops = wiring.to_hops(building.wires, grid.extent)
-  Draft { grid, wiring: find_links(hops) }
+  links = find_links(hops)
+  bare = format.write(Plan { extent: grid.extent, palette: grid.palette, wiring: links })
+  Draft { grid, wiring: links, fixed_size: bare.size - 2 * length_of(0) }
 }
 
 // Returns the plan that has these stamps, and fills for all the other cells.
@@ -131,7 +145,10 @@ fn Draft.measure(self, stamps: [Stamp]) -> Size {
   claim never panics
   claim result == size_with(stamps, @grid, @wiring)
 
-  format.write(@plan(stamps)).size
+  fills = find_fills(@grid, stamps.map(stamp => stamp.target))
+  @fixed_size
+    + fills_length(fills, @grid.extent, u32(@grid.palette.parts.size))
+    + stamps_length(stamps, @grid.extent)
 }
 
 fn in_reading_order(stamps: [Stamp]) -> List<Stamp> {

@@ -81,6 +81,27 @@ pub fn write(edit out: List<u8>, number: Number) {
   out.push(letter(number % letter_count))
 }
 
+// How many characters `write` would add.
+pub fn length_of(number: Number) -> Size {
+  claim result == numeral(number).size
+  claim result <= 12 by { digits_grow(number / letter_count, 99_999_999_999) }
+
+  // Most numbers are this small, but too mixed in size for the processor to predict a loop.
+  if number < 100 * letter_count {
+    return 1 + Int(number >= letter_count) + Int(number >= 10 * letter_count)
+  }
+
+  var length = 1, rest = number / letter_count
+  while rest > 0 {
+    invariant length + digits_of(rest).size == numeral(number).size
+
+    length += 1
+    rest /= 10
+  }
+
+  length
+}
+
 // Zero has no digits.
 fn write_digits(edit out: List<u8>, number: Number) {
   claim out == old out + digits_of(number)

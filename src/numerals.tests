@@ -16,6 +16,11 @@ test "reading undoes writing" (numbers: List<Number>) {
   expect reader.rest.is_empty()
 }
 
+test "a numeral's length is known without writing it" {
+  number = each(0, 51, 52, 519, 520, 5199, 5200, 51_999, 52_000, max_number)
+  expect length_of(number) == written([number]).size
+}
+
 test "a numeral that's unfinished, huge or has a stray character is refused" {
   text = each("", "12", "1-a", "999999999999a", "99999999999999999999999999a")
   var reader = Reader { rest: text.bytes }

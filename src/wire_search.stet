@@ -15,7 +15,7 @@ pub fn find_links(hops: [Hop]) -> List<Link> {
   claim result.size <= hops.size
   claim never panics
   claim terminates
-  claim unroll(result) == hops
+  claim unroll(result) == hops and wires_in(result) == hops.size
   claim needs_its_runs(result, hops)
 
   var links = List<Link>(), seen_at = Map<Hop, List<Int>>(), at = 0
