@@ -4,12 +4,13 @@
 // shortens the code. Each is judged by the length of the whole code with it and without it.
 
 import ./building { Building }
-import ./fill_search { find_fills, list_cells }
+import ./fill_search { list_cells }
 import ./format
 import ./geometry { Rect }
 import ./grid { Grid }
 import ./lengths { fills_length, stamps_length }
 import ./numerals { length_of, numeral }
+import ./painting { Painting }
 import ./plan { Plan }
 import ./savings { beats_a_plain_list, needs_its_runs, needs_its_stamps, plain_size, size_with }
 import ./spelling { can_spell, code_size, palette_text, wiring_text }
@@ -18,15 +19,13 @@ import ./stamp_search { propose_stamps }
 import ./wire_search { find_links }
 import ./wiring { Link, max_wires, unroll, wires_in }
 
-// Only as many stamps are judged as one round of trials can afford. A trial's effort is counted in
-// cells, and a character of its code takes about as long as 32 of those.
-const effort_per_round = 1 << 27
-const effort_per_character = 32
+// Only as many stamps are judged as one round of trials can afford.
+const effort_per_round = F64(1 << 27)
 const min_trials = 8
 
 // A round may take this much if the code would be notably longer with fewer stamps. Dropping those
-// may not even save time, since the longer code makes every trial costlier.
-const max_effort_per_round = 4 * effort_per_round
+// may not even save time, since the fills that take their place make every trial costlier.
+const max_effort_per_round = 4.0 * effort_per_round
 
 // What a building's code has to say, whichever stamps it uses. `fixed_size` is the length of all of
 // the code but its fills and its stamps.
@@ -128,27 +127,42 @@ fn Draft.plan(self, stamps: [Stamp]) -> Plan {
 
   claim can_spell(result)
   claim never panics
+  claim terminates
   claim code_size(result) == size_with(stamps, @grid, @wiring)
 
   Plan {
     extent: @grid.extent,
     palette: @grid.palette,
-    fills: find_fills(@grid, stamps.map(stamp => stamp.target)),
+    fills: Painting.of(@grid, stamps).fills(@grid),
     stamps,
     wiring: @wiring,
   }
 }
 
-fn Draft.measure(self, stamps: [Stamp]) -> Size {
-  proved require @can_use(stamps), is_in_order(stamps)
+// Whether this is a painting of the draft's grid, with stamps that can be spelled.
+spec fn Draft.can_measure(self, painting: Painting) -> Bool {
+  painting.is_of(@grid) and @can_use(painting.stamps) and is_in_order(painting.stamps)
+}
+
+fn Draft.measure(self, painting: Painting) -> Size {
+  proved require @can_measure(painting)
 
   claim never panics
-  claim result == size_with(stamps, @grid, @wiring)
+  claim result == size_with(painting.stamps, @grid, @wiring)
 
-  fills = find_fills(@grid, stamps.map(stamp => stamp.target))
   @fixed_size
-    + fills_length(fills, @grid.extent, u32(@grid.palette.parts.size))
-    + stamps_length(stamps, @grid.extent)
+    + fills_length(painting.fills(@grid), @grid.extent, u32(@grid.palette.parts.size))
+    + stamps_length(painting.stamps, @grid.extent)
+}
+
+fn Draft.paint(self, stamps: [Stamp]) -> Painting {
+  proved require @can_use(stamps)
+
+  claim never panics
+  claim terminates
+  claim @can_measure(result) and is_choice_of(result.stamps, stamps)
+
+  Painting.of(@grid, in_reading_order(stamps))
 }
 
 fn in_reading_order(stamps: [Stamp]) -> List<Stamp> {
@@ -181,18 +195,20 @@ fn Draft.affordable(self, stamps: [Stamp]) -> [Stamp] {
   claim terminates
   claim result.is_prefix_of(stamps)
 
-  var count = min(stamps.size, max(min_trials, max_effort_per_round / (@grid.tiles.size + 1)))
+  if stamps.size <= min_trials { return stamps }
+
+  var count = stamps.size, painting = @paint(stamps)
   while count > min_trials {
-    size = @measure(in_reading_order(stamps[..count]))
-    effort = @grid.tiles.size + effort_per_character * size
-    if count <= effort_per_round / effort { break }
+    invariant count <= stamps.size and @can_measure(painting)
+    decreases count
 
+    effort = painting.effort(@grid)
+    if effort <= effort_per_round { break }
+
+    size = @measure(painting)
     fewer = max(min_trials, count * 3 / 4)
-    if count <= max_effort_per_round / effort
-        and @measure(in_reading_order(stamps[..fewer])) > size + size / 16 {
-      break
-    }
-
+    painting = @paint(stamps[..fewer])
+    if effort <= max_effort_per_round and @measure(painting) > size + size / 16 { break }
     count = fewer
   }
 
@@ -212,60 +228,62 @@ fn Draft.worthwhile(self, stamps: [Stamp]) -> List<Stamp> {
 
   claim result.is_empty() or size_with([], @grid, @wiring) > size_with(result, @grid, @wiring)
 
-  var kept = in_reading_order(stamps), size = @measure(kept), is_settled = false
+  var kept = @paint(stamps), size = @measure(kept), is_settled = false
   while not is_settled {
-    invariant size == size_with(kept, @grid, @wiring) and is_choice_of(kept, stamps)
+    invariant @can_measure(kept) and is_choice_of(kept.stamps, stamps)
+    invariant size == size_with(kept.stamps, @grid, @wiring)
     invariant if is_settled {
-      every at in 0..kept.size { size_with(kept.without(at), @grid, @wiring) > size }
+      every at in 0..kept.stamps.size { size_with(kept.stamps.without(at), @grid, @wiring) > size }
     }
 
-    decreases kept.size + Int(not is_settled)
+    decreases kept.stamps.size + Int(not is_settled)
 
-    spec kept_before = kept.size
+    spec kept_before = kept.stamps.size
 
     // Dropping one stamp can make another needless, so the last round has to drop none.
     is_settled = true
     for turn, stamp in reverse stamps {
-      invariant kept.size + Int(not is_settled) <= kept_before
-      invariant size == size_with(kept, @grid, @wiring) and is_choice_of(kept, stamps)
+      invariant kept.stamps.size + Int(not is_settled) <= kept_before
+      invariant @can_measure(kept) and is_choice_of(kept.stamps, stamps)
+      invariant size == size_with(kept.stamps, @grid, @wiring)
       invariant if is_settled {
-        every tried, other in kept {
-          stamps[..turn].has(other) or size_with(kept.without(tried), @grid, @wiring) > size
+        every tried, other in kept.stamps {
+          stamps[..turn].has(other) or size_with(kept.stamps.without(tried), @grid, @wiring) > size
         }
       }
 
-      if @try_without(kept, stamp, size) is some((at, fewer_size)) {
-        kept = without(kept, at)
-        size = fewer_size
+      if @try_without(kept, stamp, size) is some(fewer) {
+        kept = fewer
+        size = @measure(kept)
         is_settled = false
       }
     }
   }
 
   // Stamps can each be needed by the others, and still do no good as a whole.
-  if kept.is_empty() or size < @measure([]) { kept } else { [] }
+  if kept.stamps.is_empty() or size < @measure(@paint([])) { kept.stamps } else { [] }
 }
 
-// If the code is no longer than `size` without this stamp, returns its position and that length.
-fn Draft.try_without(self, kept: [Stamp], stamp: Stamp, size: Size) -> (Size, Size)? {
-  proved require @can_use(kept), is_in_order(kept)
+// Returns the painting without this stamp, if its code is no longer than `size`.
+fn Draft.try_without(self, kept: Painting, stamp: Stamp, size: Size) -> Painting? {
+  proved require @can_measure(kept)
 
   claim never panics
-  claim if result is some((at, fewer_size)) {
-    at < kept.size and fewer_size == size_with(kept.without(at), @grid, @wiring)
+  claim if result is some(fewer) {
+    @can_measure(fewer)
+      and is_choice_of(fewer.stamps, kept.stamps)
+      and fewer.stamps.size < kept.stamps.size
   } else {
-    every at, other in kept {
-      other != stamp or size_with(kept.without(at), @grid, @wiring) > size
+    every at, other in kept.stamps {
+      other != stamp or size_with(kept.stamps.without(at), @grid, @wiring) > size
     }
   }
 
-  for at, other in kept {
+  for at, other in kept.stamps {
     if other != stamp { continue }
-    fewer_size = @measure(without(kept, at))
-    if fewer_size <= size { return (at, fewer_size) }
+    fewer = kept.without(@grid, at)
+    if @measure(fewer) <= size { return fewer }
   }
 
   none
 }
-
-fn without(stamps: [Stamp], at: Int) -> List<Stamp> { stamps[..at] + stamps[at + 1..] }

@@ -26,41 +26,39 @@ type Canvas { extent: Extent, spots: List<Spot> }
 type Stroke { rect: Rect, gain: Int }
 
 // Paints every cell that isn't in one of the stamped rectangles.
-pub fn find_fills(grid: Grid, stamped: [Rect]) -> List<Fill> {
-  proved require grid.tiles.size == grid.extent.area(), stamped.all(rect => grid.extent.holds(rect))
+pub fn find_fills(extent: Extent, tiles: [Tile], stamped: [Rect]) -> List<Fill> {
+  proved require tiles.size == extent.area(), stamped.all(rect => extent.holds(rect))
 
   claim never panics
   claim terminates
-  claim if grid.is_sound() {
-    can_spell_fills(result, grid.extent, grid.palette.parts.size)
+  claim can_spell_fills(result, extent, Tile.max_value())
+  claim every fill in result { tiles.has(fill.tile) }
+  claim result.sum(fill => fill.rect.area()) <= max_coats * tiles.size
+  claim every cell, tile in tiles {
+    painted(extent, result, cell) == tile or stamped.any(rect => extent.is_inside(cell, rect))
   }
 
-  claim result.sum(fill => fill.rect.area()) <= max_coats * grid.tiles.size
-  claim every cell, tile in grid.tiles {
-    painted(grid.extent, result, cell) == tile
-      or stamped.any(rect => grid.extent.is_inside(cell, rect))
-  }
-
-  var canvas = Canvas { extent: grid.extent, spots: grid.tiles.map(wanted => Spot { wanted }) }
+  var canvas = Canvas { extent, spots: tiles.map(wanted => Spot { wanted }) }
   for rect in stamped {
-    invariant canvas.is_for(grid, stamped) and canvas.shows([])
+    invariant canvas.is_for(extent, tiles, stamped) and canvas.shows([])
     invariant every spot in canvas.spots { spot.coats == 0 }
 
-    grid.extent.fill(edit canvas.spots, rect, Spot { wanted: none })
+    extent.fill(edit canvas.spots, rect, Spot { wanted: none })
   }
 
   var fills = List<Fill>()
-  for cell, tile in grid.tiles {
-    invariant canvas.is_for(grid, stamped)
+  for cell, tile in tiles {
+    invariant canvas.is_for(extent, tiles, stamped)
     invariant canvas.shows(fills)
     invariant every spot in canvas.spots { spot.coats + Int(not spot.is_done()) <= max_coats }
     invariant coats_on(canvas.spots) == fills.sum(fill => fill.rect.area())
     invariant every earlier in 0..cell { canvas.spots[earlier].is_done() }
-    invariant cell_after(fills, fills.size, grid.extent) <= cell
-    invariant if grid.is_sound() { can_spell_fills(fills, grid.extent, grid.palette.parts.size) }
+    invariant cell_after(fills, fills.size, extent) <= cell
+    invariant can_spell_fills(fills, extent, Tile.max_value())
+    invariant every fill in fills { tiles.has(fill.tile) }
 
     if canvas.spots[cell].is_done() { continue }
-    (x, y) = grid.extent.locate(cell)
+    (x, y) = extent.locate(cell)
     fill = Fill { rect: canvas.best_rect(Rect.of_cell(x, y), tile), tile }
     canvas.paint(fill)
     fills.push(fill)
@@ -101,12 +99,12 @@ pub fn list_cells(grid: Grid) -> List<Fill> {
 }
 
 // Whether each spot wants its tile of the grid, unless it's stamped.
-spec fn Canvas.is_for(self, grid: Grid, stamped: [Rect]) -> Bool {
-  @extent == grid.extent
-    and @spots.size == grid.tiles.size
+spec fn Canvas.is_for(self, extent: Extent, tiles: [Tile], stamped: [Rect]) -> Bool {
+  @extent == extent
+    and @spots.size == tiles.size
     and (every cell, spot in @spots {
       if spot.wanted is some(tile) {
-        tile == grid.tiles[cell]
+        tile == tiles[cell]
       } else {
         stamped.any(rect => @extent.is_inside(cell, rect))
       }

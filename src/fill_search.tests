@@ -2,7 +2,8 @@ import ./building { Building, Part }
 import /tests/sketch { sketch }
 
 fn rects(rows: [Str]) -> List<(Int, Int, Int, Int)> {
-  find_fills(Grid.of(sketch(rows)), [])
+  grid = Grid.of(sketch(rows))
+  find_fills(grid.extent, grid.tiles, [])
     .map(fill => (Int(fill.rect.x), Int(fill.rect.y), Int(fill.rect.width), Int(fill.rect.height)))
 }
 
@@ -28,6 +29,7 @@ test "walls inside walls aren't painted without end" {
     some(Part { kind: u32(min(min(x, y), side - 1 - max(x, y))), facing: :north })
   })
 
-  fills = find_fills(Grid.of(Building { width: u16(side), height: u16(side), cells }), [])
+  grid = Grid.of(Building { width: u16(side), height: u16(side), cells })
+  fills = find_fills(grid.extent, grid.tiles, [])
   expect fills.sum(fill => Int(fill.rect.area())) <= max_coats * side * side
 }

@@ -1,11 +1,11 @@
 // What it means for a repeat or a mirror to shorten a code. It's only for claims.
 //
 // Lengths come from spelling.stet, and not from the writer. All that this shares with the encoder's
-// choice is `find_fills`, which is proved to paint whatever the other stamps leave.
+// choice is the painter, which is proved to paint whatever the other stamps leave.
 
-import ./fill_search { find_fills }
 import ./grid { Grid }
 import ./numerals { numeral }
+import ./painting { can_paint, fills_around }
 import ./plan { Plan }
 import ./spelling { code_size, counted, palette_text, wiring_text }
 import ./stamp { Stamp }
@@ -25,9 +25,9 @@ pub spec fn size_with(stamps: [Stamp], grid: Grid, wiring: [Link]) -> Int {
 
   require stamps.size <= Size.max_items(), wiring.size <= Size.max_items()
 
-  targets = stamps.map(stamp => stamp.target)
-  if not (grid.is_sound() and targets.all(rect => grid.extent.holds(rect))) { return 0 }
-  fills = find_fills(grid, targets)
+  if not can_paint(grid, stamps) { return 0 }
+  fills = fills_around(grid, stamps)
+  if fills.size > Size.max_items() { return 0 }
   code_size(Plan { extent: grid.extent, palette: grid.palette, fills, stamps, wiring })
 }
 

@@ -4,13 +4,9 @@
 
 #include <time.h>
 
-// Time is counted in yardsticks, so that the bounds hold on a slow machine too. One is the time that
-// it takes to encode 256 by 256 cells with nothing to repeat.
-static double yardstick = 1;
-
 typedef struct {
   size_t characters;
-  double yardsticks;
+  double seconds;
 } Cost;
 
 // Returns what a square base costs, having checked that its code decodes to the same grid.
@@ -27,8 +23,8 @@ static Cost cost_of(const char *name, int side, uint32_t kind_at(int x, int y)) 
   blueprint_TextOrFlaw code = blueprint_encode(&building);
   double seconds = (double)(clock() - started) / CLOCKS_PER_SEC;
   CHECK(code.kind == blueprint_TextOrFlaw_ok);
-  Cost cost = {code.ok.size, seconds / yardstick};
-  printf("%-12s side %3d %7zu characters %6.2f s\n", name, side, cost.characters, seconds);
+  Cost cost = {code.ok.size, seconds};
+  if (name) printf("%-12s side %3d %7zu characters %6.2f s\n", name, side, code.ok.size, seconds);
 
   blueprint_Limits limits = {.max_cells = area, .max_work = 11 * area + code.ok.size};
   blueprint_Bytes pasted = {(const uint8_t *)code.ok.data, code.ok.size};
@@ -49,10 +45,13 @@ static Cost cost_of(const char *name, int side, uint32_t kind_at(int x, int y)) 
 
 static uint32_t crowded(int x, int y) { return scramble(x, y) % 12; }
 
-static void set_yardstick(void) {
+// Time is counted in yardsticks, so that the bounds hold on a slow machine too. One is the time that
+// it takes to encode 256 by 256 cells with nothing to repeat. A busy machine's speed drifts, so
+// that's measured again each time.
+static double yardsticks(Cost cost) {
   double seconds = 0;
-  for (int run = 0; run < 8; run++) seconds += cost_of("yardstick", 256, crowded).yardsticks;
-  yardstick = seconds / 8;
+  for (int run = 0; run < 4; run++) seconds += cost_of(NULL, 256, crowded).seconds;
+  return cost.seconds / (seconds / 4);
 }
 
 static uint32_t cube_mod(uint64_t number, uint32_t modulus) {
@@ -70,7 +69,7 @@ static void test_small_blocks_keep_their_repeats(void) {
   for (int i = 0; i < 3; i++) {
     Cost cost = cost_of("small blocks", sides[i], small_blocks);
     CHECK(cost.characters <= most_characters[i]);
-    CHECK(cost.yardsticks <= 20);
+    CHECK(yardsticks(cost) <= 20);
   }
 }
 
@@ -83,7 +82,7 @@ static uint32_t changed_blocks(int x, int y) {
 static void test_blocks_with_scattered_changes_are_quick(void) {
   Cost cost = cost_of("changed", 256, changed_blocks);
   CHECK(cost.characters <= 22000);
-  CHECK(cost.yardsticks <= 25);
+  CHECK(yardsticks(cost) <= 25);
 }
 
 // What `random_blocks` lays out. It picks each block's design, and each design's cells, at random.
@@ -121,15 +120,14 @@ static void test_no_changed_blocks_take_long(void) {
     blocks.designs = 1 + scramble(draw, 5) % 5;
     blocks.kinds = 2 + draw % 3;
     blocks.changes_per_1000 = 20 + scramble(draw, 6) % 60;
-    CHECK(cost_of("any changed", 256, random_blocks).yardsticks <= 45);
+    CHECK(yardsticks(cost_of("any changed", 256, random_blocks)) <= 45);
   }
 }
 
 int main(void) {
-  set_yardstick();
-  test_no_changed_blocks_take_long();
-  test_blocks_with_scattered_changes_are_quick();
   test_small_blocks_keep_their_repeats();
   test_codes_of_any_blocks_grow_as_the_area_does();
+  test_blocks_with_scattered_changes_are_quick();
+  test_no_changed_blocks_take_long();
   puts("The bases are within their bounds.");
 }

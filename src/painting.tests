@@ -1,0 +1,31 @@
+import ./building { Building, Part }
+
+// A slab, where any cell below the first row repeats the one above it.
+fn slab(width: Int, height: Int) -> Grid {
+  cells = List<Part?>.filled(width * height, Part { kind: 0, facing: :north })
+  Grid.of(Building { width: u16(width), height: u16(height), cells })
+}
+
+fn specks(count: Int) -> List<Stamp> {
+  List.filled_by(count, at => {
+    Stamp { style: :repeat, target: Rect.of_cell(9, 1 + 3 * at), source_x: 9, source_y: 3 * at }
+  })
+}
+
+test "a slab is one rectangle under few stamps, and one for each band under many" {
+  grid = slab(256, 256)
+  expect Painting.of(grid, specks(few_stamps)).fills(grid).size == 1
+  expect Painting.of(grid, specks(few_stamps + 1)).fills(grid).map(fill => fill.rect)
+    == List.filled_by(16, band => Rect { x: 0, y: 16 * band, width: 256, height: 16 })
+}
+
+test "taking a stamp away is the same as painting afresh, even if that leaves few" {
+  grid = slab(256, 256)
+  var stamps = specks(few_stamps + each(0, 1))
+
+  // This one hides the corners of two bands, so it changes their fills.
+  corner = Rect { x: 0, y: 10, width: 5, height: 30 }
+  stamps.push(Stamp { style: :repeat, target: corner, source_x: 0, source_y: 9 })
+  expect Painting.of(grid, stamps).without(grid, stamps.size - 1).fills(grid)
+    == Painting.of(grid, stamps[..stamps.size - 1]).fills(grid)
+}
