@@ -141,8 +141,12 @@ fn Canvas.best_rect(self, first_cell: Rect, tile: Tile) -> Rect {
   claim @can_take(result, tile) and result.x == first_cell.x and result.y == first_cell.y
 
   start = Stroke { rect: first_cell, gain: 1 }
-  across_first = @stretch(@stretch(start, :right, tile), :bottom, tile)
-  down_first = @stretch(@stretch(start, :bottom, tile), :right, tile)
+  across = @stretch(start, :right, tile)
+  down = @stretch(start, :bottom, tile)
+
+  // Among other parts, a first stretch often gets nowhere, and then its second is already known.
+  across_first = if across == start { down } else { @stretch(across, :bottom, tile) }
+  down_first = if down == start { across } else { @stretch(down, :right, tile) }
   best = if down_first.gain > across_first.gain { down_first } else { across_first }
 
   // Among other parts, two cells are spelled out in less than a rectangle that reaches both.
