@@ -45,9 +45,9 @@ static Cost cost_of(const char *name, int side, uint32_t kind_at(int x, int y)) 
 
 static uint32_t crowded(int x, int y) { return scramble(x, y) % 12; }
 
-// Time is counted in yardsticks, so that the bounds hold on a slow machine too. One is the time that
-// it takes to encode 256 by 256 cells with nothing to repeat. A busy machine's speed drifts, so
-// that's measured again each time.
+// Time is counted in yardsticks, so that the bounds hold on a slow machine too. One is the time
+// that it takes to encode 256 by 256 cells with nothing to repeat. A busy machine's speed drifts,
+// so that's measured again each time.
 static double yardsticks(Cost cost) {
   double seconds = 0;
   for (int run = 0; run < 4; run++) seconds += cost_of(NULL, 256, crowded).seconds;
@@ -86,31 +86,43 @@ static void test_blocks_with_scattered_changes_are_quick(void) {
 }
 
 // What `random_blocks` lays out. It picks each block's design, and each design's cells, at random.
-static struct {
+typedef struct {
   uint32_t width, height, designs, kinds, changes_per_1000;
-} blocks;
+} Blocks;
+
+static Blocks blocks;
 
 static uint32_t random_blocks(int x, int y) {
   if (scramble(2000 + x, y) % 1000 < blocks.changes_per_1000) return scramble(x, y) % blocks.kinds;
   uint32_t design = scramble(x / blocks.width, y / blocks.height) % blocks.designs;
-  return scramble(1000 + design, y % blocks.height * blocks.width + x % blocks.width) % blocks.kinds;
+  uint32_t cell = y % blocks.height * blocks.width + x % blocks.width;
+  return scramble(1000 + design, cell) % blocks.kinds;
+}
+
+static void check_code_grows_as_the_area_does(void) {
+  size_t quarter = cost_of("any blocks", 160, random_blocks).characters;
+  size_t whole = cost_of("any blocks", 320, random_blocks).characters;
+  CHECK(whole <= 4 * quarter * 9 / 8);
+
+  // It can be written with a letter for each cell of each design, and a repeat for each block.
+  size_t block_area = blocks.width * blocks.height;
+  CHECK(whole <= blocks.designs * block_area + 8 * (320 * 320 / block_area));
 }
 
 static void test_codes_of_any_blocks_grow_as_the_area_does(void) {
-  for (int draw = 0; draw < 9; draw++) {
-    blocks.width = 3 + draw % 3;
-    blocks.height = 3 + draw / 3;
-    blocks.designs = 3 + scramble(draw, 1) % 30;
-    blocks.kinds = 4 + scramble(draw, 2) % 30;
-    blocks.changes_per_1000 = 0;
-    size_t quarter = cost_of("any blocks", 160, random_blocks).characters;
-    size_t whole = cost_of("any blocks", 320, random_blocks).characters;
-    CHECK(whole <= 4 * quarter * 9 / 8);
-
-    // It can be written with a letter for each cell of each design, and a repeat for each block.
-    size_t block_area = blocks.width * blocks.height;
-    CHECK(whole <= blocks.designs * block_area + 8 * (320 * 320 / block_area));
+  for (uint32_t draw = 0; draw < 9; draw++) {
+    blocks = (Blocks){.width = 3 + draw % 3,
+                      .height = 3 + draw / 3,
+                      .designs = 3 + scramble(draw, 1) % 30,
+                      .kinds = 4 + scramble(draw, 2) % 30};
+    check_code_grows_as_the_area_does();
   }
+}
+
+// With so few kinds, rectangles do nearly as well as any one repeat, but not as well as them all.
+static void test_blocks_of_two_kinds_keep_their_repeats(void) {
+  blocks = (Blocks){.width = 3, .height = 3, .designs = 8, .kinds = 2};
+  check_code_grows_as_the_area_does();
 }
 
 static void test_no_changed_blocks_take_long(void) {
@@ -127,6 +139,7 @@ static void test_no_changed_blocks_take_long(void) {
 int main(void) {
   test_small_blocks_keep_their_repeats();
   test_codes_of_any_blocks_grow_as_the_area_does();
+  test_blocks_of_two_kinds_keep_their_repeats();
   test_blocks_with_scattered_changes_are_quick();
   test_no_changed_blocks_take_long();
   puts("The bases are within their bounds.");
