@@ -23,8 +23,8 @@ import ./wiring { Link, max_wires, unroll, wires_in }
 const effort_per_round = F64(1 << 27)
 const min_trials = 8
 
-// A round may take this much if the code would be notably longer with fewer stamps. Dropping those
-// may not even save time, since the fills that take their place make every trial costlier.
+// A round may take this much if the code would be a quarter longer with fewer stamps. Dropping
+// those may not even save time, since the fills that take their place make every trial costlier.
 const max_effort_per_round = 4.0 * effort_per_round
 
 // What a building's code has to say, whichever stamps it uses. `fixed_size` is the length of all of
@@ -195,21 +195,24 @@ fn Draft.affordable(self, stamps: [Stamp]) -> [Stamp] {
   claim terminates
   claim result.is_prefix_of(stamps)
 
-  if stamps.size <= min_trials { return stamps }
-
-  var count = stamps.size, painting = @paint(stamps)
+  // `generous` is the most that the larger effort allows, and `shortest` is the shortest code that
+  // has been seen since then. Each step down may cost little, while together they cost a lot.
+  var count = stamps.size, generous: Size? = none, shortest = Int.max_value()
   while count > min_trials {
-    invariant count <= stamps.size and @can_measure(painting)
+    invariant count <= stamps.size and (generous else 0) <= stamps.size
     decreases count
 
+    painting = @paint(stamps[..count])
     effort = painting.effort(@grid)
-    if effort <= effort_per_round { break }
-
     size = @measure(painting)
-    fewer = max(min_trials, count * 3 / 4)
-    painting = @paint(stamps[..fewer])
-    if effort <= max_effort_per_round and @measure(painting) > size + size / 16 { break }
-    count = fewer
+    if effort <= max_effort_per_round { generous = generous else count }
+    if generous is some(most) {
+      shortest = min(shortest, size)
+      if size > shortest + shortest / 4 { return stamps[..most] }
+    }
+
+    if effort <= effort_per_round { break }
+    count = max(min_trials, count * 3 / 4)
   }
 
   stamps[..count]
