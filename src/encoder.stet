@@ -8,7 +8,7 @@ import ./fill_search { list_cells }
 import ./format
 import ./geometry { Rect }
 import ./grid { Grid }
-import ./lengths { fills_length, stamps_length }
+import ./lengths { stamps_length }
 import ./numerals { length_of, numeral }
 import ./painting { Painting }
 import ./plan { Plan }
@@ -150,9 +150,7 @@ fn Draft.measure(self, painting: Painting) -> Size {
   claim never panics
   claim result == size_with(painting.stamps, @grid, @wiring)
 
-  @fixed_size
-    + fills_length(painting.fills(@grid), @grid.extent, u32(@grid.palette.parts.size))
-    + stamps_length(painting.stamps, @grid.extent)
+  @fixed_size + painting.length(@grid) + stamps_length(painting.stamps, @grid.extent)
 }
 
 fn Draft.paint(self, stamps: [Stamp]) -> Painting {

@@ -32,7 +32,7 @@ pub fn find_fills(extent: Extent, tiles: [Tile], stamped: [Rect]) -> List<Fill> 
   claim never panics
   claim terminates
   claim can_spell_fills(result, extent, Tile.max_value())
-  claim every fill in result { tiles.has(fill.tile) }
+  claim result.size <= tiles.size and result.all(fill => tiles.has(fill.tile))
   claim result.sum(fill => fill.rect.area()) <= max_coats * tiles.size
   claim every cell, tile in tiles {
     painted(extent, result, cell) == tile or stamped.any(rect => extent.is_inside(cell, rect))
@@ -53,7 +53,7 @@ pub fn find_fills(extent: Extent, tiles: [Tile], stamped: [Rect]) -> List<Fill> 
     invariant every spot in canvas.spots { spot.coats + Int(not spot.is_done()) <= max_coats }
     invariant coats_on(canvas.spots) == fills.sum(fill => fill.rect.area())
     invariant every earlier in 0..cell { canvas.spots[earlier].is_done() }
-    invariant cell_after(fills, fills.size, extent) <= cell
+    invariant fills.size <= cell and cell_after(fills, fills.size, extent) <= cell
     invariant can_spell_fills(fills, extent, Tile.max_value())
     invariant every fill in fills { tiles.has(fill.tile) }
 

@@ -4,33 +4,75 @@ import ./geometry { Area, Extent }
 import ./numerals { length_of, zigzag }
 import ./plan { Fill }
 import ./spelling {
-  can_spell_fills, can_spell_stamps, cell_after, counted_up_to, fill_text, fill_texts, fills_text,
-  last_target, stamp_text, stamp_texts, stamps_text,
+  can_spell_fills, can_spell_stamps, cell_after, counted_up_to, fill_text, fill_texts, last_target,
+  stamp_text, stamp_texts, stamps_text,
 }
 import ./stamp { Stamp }
 
+// The length of the first `count` fills, without the number that starts their list.
+pub spec fn size_up_to(fills: [Fill], count: Int, extent: Extent, last_tile: Int) -> Int {
+  claim result >= 0
+
+  fill = fills.get(count - 1) else return 0
+  size_up_to(fills, count - 1, extent, last_tile)
+    + fill_text(fill, cell_after(fills, count - 1, extent), extent, last_tile).size
+}
+
+pub proof fn size_is_of_text(fills: [Fill], count: Int, extent: Extent, last_tile: Int) {
+  require 0 <= count <= fills.size
+
+  claim counted_up_to(fill_texts(fills, extent, last_tile), count).size
+    == numerals.numeral(fills.size).size + size_up_to(fills, count, extent, last_tile)
+
+  if count > 0 { size_is_of_text(fills, count - 1, extent, last_tile) }
+}
+
+// When two lists of fills are joined, only the first of the later ones changes its length.
+pub proof fn sizes_join(upper: [Fill], lower: [Fill], count: Int, extent: Extent, last_tile: Int) {
+  require 0 < count <= lower.size
+
+  claim size_up_to(upper + lower, upper.size + count, extent, last_tile)
+    == size_up_to(upper, upper.size, extent, last_tile)
+      + size_up_to(lower, count, extent, last_tile)
+      - fill_text(lower[0], 0, extent, last_tile).size
+      + fill_text(lower[0], cell_after(upper, upper.size, extent), extent, last_tile).size
+
+  if count > 1 {
+    sizes_join(upper, lower, count - 1, extent, last_tile)
+  } else {
+    size_of_start(upper, lower, upper.size, extent, last_tile)
+  }
+}
+
+proof fn size_of_start(upper: [Fill], lower: [Fill], count: Int, extent: Extent, last_tile: Int) {
+  require 0 <= count <= upper.size
+
+  claim size_up_to(upper + lower, count, extent, last_tile)
+    == size_up_to(upper, count, extent, last_tile)
+
+  if count > 0 { size_of_start(upper, lower, count - 1, extent, last_tile) }
+}
+
+// This leaves out the number that starts the list.
 pub fn fills_length(fills: [Fill], extent: Extent, last_tile: u32) -> Size {
   proved require can_spell_fills(fills, extent, last_tile)
 
   claim never panics
-  claim result == fills_text(fills, extent, last_tile).size
-  claim result <= 12 + 48 * extent.area()
+  claim result == size_up_to(fills, fills.size, extent, last_tile) and result <= 48 * fills.size
 
   var length = 0, next_cell: Area = 0
   for at, fill in fills {
-    invariant numerals.numeral(fills.size).size + length
-      == counted_up_to(fill_texts(fills, extent, last_tile), at).size
+    invariant length == size_up_to(fills, at, extent, last_tile) and length <= 48 * at
     invariant next_cell == cell_after(fills, at, extent)
-    invariant 0 <= length <= 48 * at and at <= next_cell <= extent.area()
 
     length += fill_length(fill, next_cell, extent, last_tile)
     next_cell = extent.index(fill.rect.x, fill.rect.y) + 1
   }
 
-  length_of(fills.size) + length
+  length
 }
 
-fn fill_length(fill: Fill, next_cell: Area, extent: Extent, last_tile: u32) -> Size {
+pub fn fill_length(fill: Fill, next_cell: Area, extent: Extent, last_tile: u32) -> Size {
   claim result == fill_text(fill, next_cell, extent, last_tile).size and result <= 48
 
   rect = fill.rect

@@ -5,10 +5,12 @@
 // so a grid with few stamps is one band.
 
 import ./fill_search { find_fills, max_coats }
-import ./geometry { Extent, Rect }
+import ./geometry { Area, Extent, Rect }
 import ./grid { Grid }
+import ./lengths { fill_length, fills_length, size_is_of_text, size_up_to, sizes_join }
+import ./numerals { length_of }
 import ./plan { Fill, painted }
-import ./spelling { can_spell_fills }
+import ./spelling { can_spell_fills, cell_after, fills_text }
 import ./stamp { Stamp }
 
 // Stamps are few if there are at most this many, or if painting the whole grid once for each of
@@ -19,16 +21,19 @@ const few_cells = 1 << 22
 const band_cells = 1 << 12
 const min_band_rows = 8
 
-// The time that a stamp's trial takes is counted in cells painted. Finding a fill takes about as
-// long as this many, and so does adding the length of one fill or stamp to the code's.
-const effort_to_find = 128.0
-const effort_to_add = 3.0
+// A trial's effort is counted in cells painted. Each fill that it finds takes about as long as this
+// many, and so does each stamp whose length it adds up.
+const effort_per_fill = 128.0
+const effort_per_stamp = 3.0
 
-// Each band has a layer of fills. A trial shares the layers that it doesn't change.
+// A band's fills, and how long they'd be if no others came before them.
+type Layer { fills: List<Fill>, length: Size }
+
+// Each band has a layer. A trial shares the layers that it doesn't change.
 pub type Painting {
   pub readonly stamps: List<Stamp>,
   bands: List<Rect>,
-  layers: List<Frozen<List<Fill>>>,
+  layers: List<Frozen<Layer>>,
 }
 
 pub spec fn can_paint(grid: Grid, stamps: [Stamp]) -> Bool {
@@ -40,15 +45,17 @@ pub spec fn Painting.is_of(self, grid: Grid) -> Bool {
     and @bands == bands_of(grid.extent, @stamps.size)
     and are_bands_of(@bands, grid.extent)
     and @layers.size == @bands.size
-    and (every at, band in @bands { is_layer(@layers[at].value, grid, band, @stamps) })
+    and (every at, band in @bands { @layers[at].value.is_of(grid, band, @stamps) })
 }
 
-spec fn is_layer(fills: [Fill], grid: Grid, band: Rect, stamps: [Stamp]) -> Bool {
+spec fn Layer.is_of(self, grid: Grid, band: Rect, stamps: [Stamp]) -> Bool {
   require can_paint(grid, stamps), is_band(band, grid.extent), stamps.size <= Size.max_items()
 
   paint(grid, band, touching(band, stamps)) returns _
-    and fills == paint(grid, band, touching(band, stamps))
-    and paint_rows(fills, grid, stamps, band.y, band.bottom())
+    and @fills == paint(grid, band, touching(band, stamps))
+    and paint_rows(@fills, grid, stamps, band.y, band.bottom())
+    and @length == size_up_to(@fills, @fills.size, grid.extent, grid.palette.parts.size)
+    and @length <= 48 * @fills.size
 }
 
 // The fills that the encoder draws around these stamps, whichever others it tried first.
@@ -65,6 +72,7 @@ pub spec fn paint_rows(fills: [Fill], grid: Grid, stamps: [Stamp], top: Int, bot
   width = grid.extent.width
   can_spell_fills(fills, grid.extent, grid.palette.parts.size)
     and (every fill in fills { top <= fill.rect.y and fill.rect.bottom() <= bottom })
+    and fills.size <= bottom * width - top * width
     and fills.sum(fill => fill.rect.area()) <= max_coats * (bottom * width - top * width)
     and (every cell, tile in grid.tiles {
       if top * width <= cell < bottom * width {
@@ -72,6 +80,17 @@ pub spec fn paint_rows(fills: [Fill], grid: Grid, stamps: [Stamp], top: Int, bot
           or stamps.any(stamp => grid.extent.is_inside(cell, stamp.target))
       }
     })
+}
+
+fn Layer.of(grid: Grid, band: Rect, stamps: [Stamp]) -> Layer {
+  proved require can_paint(grid, stamps), is_band(band, grid.extent)
+
+  claim never panics
+  claim terminates
+  claim result.is_of(grid, band, stamps)
+
+  fills = paint(grid, band, touching(band, stamps))
+  Layer { length: fills_length(fills, grid.extent, u32(grid.palette.parts.size)), fills }
 }
 
 pub fn Painting.of(grid: Grid, take stamps: List<Stamp>) -> Painting {
@@ -82,7 +101,7 @@ pub fn Painting.of(grid: Grid, take stamps: List<Stamp>) -> Painting {
   claim result.is_of(grid) and result.stamps == stamps
 
   bands = bands_of(grid.extent, stamps.size)
-  layers = bands.map(band => Frozen.of(paint(grid, band, touching(band, stamps))))
+  layers = bands.map(band => Frozen.of(Layer.of(grid, band, stamps)))
   Painting { stamps, bands, layers }
 }
 
@@ -98,13 +117,13 @@ pub fn Painting.without(self, grid: Grid, at: Size) -> Painting {
   bands = bands_of(grid.extent, stamps.size)
   if bands != @bands { return Painting.of(grid, stamps) }
 
-  var layers = List<Frozen<List<Fill>>>()
+  var layers = List<Frozen<Layer>>()
   for position, band in bands {
     invariant layers.size == position
-    invariant every done, layer in layers { is_layer(layer.value, grid, bands[done], stamps) }
+    invariant every done, layer in layers { layer.value.is_of(grid, bands[done], stamps) }
 
     if touches(band, @stamps[at]) {
-      layers.push(Frozen.of(paint(grid, band, touching(band, stamps))))
+      layers.push(Frozen.of(Layer.of(grid, band, stamps)))
     } else {
       proof touching_without(band, @stamps, at)
       layers.push(@layers[position])
@@ -126,29 +145,63 @@ pub fn Painting.fills(self, grid: Grid) -> List<Fill> {
     invariant fills == @bands[..at].flat_map(band => paint(grid, band, touching(band, @stamps)))
     invariant paint_rows(fills, grid, @stamps, 0, top_of(@bands, at))
 
-    proof rows_join(fills, layer.value, grid, @stamps, @bands[at].y, @bands[at].bottom())
-    fills.extend(layer.value)
+    proof rows_join(fills, layer.fills, grid, @stamps, @bands[at].y, @bands[at].bottom())
+    fills.extend(layer.fills)
   }
 
   fills
+}
+
+// Returns how long the list of fills is in a code, without going through them.
+pub fn Painting.length(self, grid: Grid) -> Size {
+  proved require @is_of(grid)
+
+  spec all = fills_around(grid, @stamps)
+
+  claim never panics
+  claim result == fills_text(all, grid.extent, grid.palette.parts.size).size
+  claim all.size <= grid.tiles.size and result <= 12 + 96 * grid.tiles.size
+
+  (extent, last_tile) = (grid.extent, u32(grid.palette.parts.size))
+  var count = 0, length = 0, next_cell: Area = 0
+  spec var above = List<Fill>()
+  for at, layer in @layers {
+    invariant above == @bands[..at].flat_map(band => paint(grid, band, touching(band, @stamps)))
+    invariant count == above.size and next_cell == cell_after(above, count, extent)
+    invariant length == size_up_to(above, count, extent, last_tile) and length <= 96 * count
+    invariant count <= top_of(@bands, at) * extent.width
+    invariant next_cell <= top_of(@bands, at) * extent.width
+
+    if (layer.fills.first(), layer.fills.last()) is (some(first), some(last)) {
+      proof sizes_join(above, layer.fills, layer.fills.size, extent, last_tile)
+      length += layer.length
+        - fill_length(first, 0, extent, last_tile)
+        + fill_length(first, next_cell, extent, last_tile)
+      count += layer.fills.size
+      next_cell = extent.index(last.rect.x, last.rect.y) + 1
+    }
+
+    spec above = above + layer.fills
+  }
+
+  proof size_is_of_text(above, count, extent, last_tile)
+  length_of(count) + length
 }
 
 // Returns about how long it takes to try the painting without each of its stamps in turn.
 pub fn Painting.effort(self, grid: Grid) -> F64 {
   proved require @is_of(grid)
 
-  var repainting = 0.0, whole = 0.0, entries = F64(@stamps.size)
+  var repainting = 0.0, whole = 0.0
   for at, band in @bands {
-    fills = F64(@layers[at].size)
-    effort = F64(band.area()) + effort_to_find * fills
+    effort = F64(band.area()) + effort_per_fill * F64(@layers[at].fills.size)
     repainting += F64(@stamps.count(stamp => touches(band, stamp))) * effort
     whole += effort
-    entries += fills
   }
 
   // If most of the stamps are dropped, each of the rest is tried on the whole grid.
   if @bands.size > 1 { repainting += F64(most_uncut(grid.extent)) * whole }
-  repainting + F64(@stamps.size) * entries * effort_to_add
+  repainting + effort_per_stamp * F64(@stamps.size) * F64(@stamps.size)
 }
 
 // The most stamps that a grid can have and still be one band.

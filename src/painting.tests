@@ -19,6 +19,15 @@ test "a slab is one rectangle under few stamps, and one for each band under many
     == List.filled_by(16, band => Rect { x: 0, y: 16 * band, width: 256, height: 16 })
 }
 
+test "a painting's length is that of its fills, even if a band has none" {
+  grid = slab(256, 256)
+  across = Rect { x: 0, y: 200, width: 256, height: 40 }
+  stamps = specks(few_stamps) + [Stamp { style: :repeat, target: across, source_x: 0, source_y: 0 }]
+  painting = Painting.of(grid, stamps)
+  fills = painting.fills(grid)
+  expect painting.length(grid) == length_of(fills.size) + fills_length(fills, grid.extent, 1)
+}
+
 test "taking a stamp away is the same as painting afresh, even if that leaves few" {
   grid = slab(256, 256)
   var stamps = specks(few_stamps + each(0, 1))
