@@ -18,7 +18,7 @@ import ./stamp { Stamp }
 const few_stamps = 64
 const few_cells = 1 << 22
 
-const band_cells = 1 << 12
+const band_cells = 1 << 11
 const min_band_rows = 8
 
 // A trial's effort is counted in cells painted. Each fill that it finds takes about as long as this

@@ -16,7 +16,7 @@ test "a slab is one rectangle under few stamps, and one for each band under many
   grid = slab(256, 256)
   expect Painting.of(grid, specks(few_stamps)).fills(grid).size == 1
   expect Painting.of(grid, specks(few_stamps + 1)).fills(grid).map(fill => fill.rect)
-    == List.filled_by(16, band => Rect { x: 0, y: 16 * band, width: 256, height: 16 })
+    == List.filled_by(32, band => Rect { x: 0, y: 8 * band, width: 256, height: 8 })
 }
 
 test "a painting's length is that of its fills, even if a band has none" {
@@ -32,7 +32,7 @@ test "taking a stamp away is the same as painting afresh, even if that leaves fe
   grid = slab(256, 256)
   var stamps = specks(few_stamps + each(0, 1))
 
-  // This one hides the corners of two bands, so it changes their fills.
+  // This one hides the corners of a few bands, so it changes their fills.
   corner = Rect { x: 0, y: 10, width: 5, height: 30 }
   stamps.push(Stamp { style: :repeat, target: corner, source_x: 0, source_y: 9 })
   expect Painting.of(grid, stamps).without(grid, stamps.size - 1).fills(grid)
