@@ -1,10 +1,7 @@
 # Notes
 
 ## Open questions
-- Is 16 times the work limit the right budget for browsing? The ticket gives every code a summary,
-  but a megabyte of chat holds over 30,000 codes that each take the whole work limit, and expanding
-  them all would hang the game for minutes. Rule 4 outranks that, so the costliest codes of such a
-  chat get no summary. Browsing one takes about 0.3 s, and a larger budget would stall for longer.
+None.
 
 ## Rules that must always hold
 1. My friend gets exactly what I built: every part, every direction and every wire.
@@ -36,9 +33,10 @@
   rectangles are costly to find. So `BP1gjcedhndecgajecb1zccbmfc1ecckcbIbidaacaglSj` has a mirror,
   though other rectangles alone would draw it in 4 fewer characters.
 - The encoder weighs only the most promising repeats and mirrors, as many as a fixed effort allows.
-  The game can't set that effort, or cancel a call. It's enough for about 320 by 320: a town of five
-  room designs takes 5,600 characters at 384 by 384, but at 448 by 448 it loses most of its repeats,
-  and takes 45,000 and 8 s. Empty cells count toward the size.
+  The game can't set that effort, or cancel a call. It's enough for most bases of small blocks up to
+  320 by 320, and README.md gives the limits. Empty cells count toward the size.
+- Repeats and mirrors are found as well at the bottom of a base as at the top.
+- A building's code may change from one release to the next, but an old code decodes as it did.
 
 ### Decoding
 - ASCII spaces, tabs, form feeds and newlines around a pasted code are ignored, but count as work.
@@ -80,6 +78,9 @@
 - The codes that one call expands share a *budget* of 16 times the work limit. They're taken from
   the least work to the most, and the earlier of two that tie comes first. So costly codes never
   crowd out a cheaper one, but pasting more can take a costly code's summary away.
+- The owner has settled that 16 times is right. Expanding every code of a hostile chat would hang
+  the game for minutes, and rule 4 outranks giving each a summary.
 - A code that the budget doesn't reach is listed as too much work, though picking it may succeed.
-- A code that's refused before its grid is built keeps its own refusal, and uses none of the budget.
-  One with a loose wire uses its share, since that's found only in the grid.
+- A code that's over a limit, or can't be read, keeps its own refusal and uses none of the budget.
+- The owner has settled that a code with any bad wire may use its share. That includes a loose wire,
+  and a repeat of wires that reaches back too far.

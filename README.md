@@ -93,10 +93,34 @@ if (blueprint_TRY(NULL, code = blueprint_encode(&building)) != blueprint_RETURNE
 A bad argument leaks nothing. For a lack of memory to leak nothing either, pass a zeroed
 `blueprint_Heap` in place of `NULL`, and free the result inside a `blueprint_TRY` with that heap.
 
-A 64 by 64 town of five room designs takes 361 characters, 5 ms to encode and 0.1 ms to decode. At
-256 by 256 it's 2,684 characters, 200 ms and 0.8 ms. A random maze can take seconds to encode, even
-at 128 by 128, so encode large selections away from the frame loop. hosts/c/bench.c measures these.
 FORMAT.md describes the code itself.
+
+## How short, and how quick?
+A 64 by 64 town of five room designs takes 361 characters, 5 ms to encode and 0.1 ms to decode. At
+256 by 256 it's 2,684 characters, 60 ms and 0.8 ms. hosts/c/bench.c measures these.
+
+**The slowest 256 by 256 building that we found takes about 5 s to encode,** and the game can't
+cancel that, so encode large selections away from the frame loop. It's `patched` in bench.c: 3 by 5
+blocks in four designs, with one cell in six redrawn. It was the slowest of 400 such bases, so there
+may be slower ones. A random maze takes under a second at that size, and 9 s at 1,024 by 1,024.
+
+No search finds everything, and these limits remain:
+- **A base can have more repeats than there's time to weigh.** Then it loses most of them at once,
+  and its code can be as long as a plain list of its cells. Blocks of 4 by 4 in eight designs take
+  58,000 characters and 4 s at 640 by 640, but are a plain list at 768 by 768. A town of rooms keeps
+  its repeats at 1,024 by 1,024, but not at 65,535 by 16, since the limit is lower for long rows.
+- **Scattered changes, tiny blocks and many designs bring that limit down.** These keep their
+  repeats at 256 by 256, but not at 320 by 320: those blocks with one cell in 12 redrawn, and 3 by 3
+  blocks in 300 designs. These have lost them at 256 by 256: those blocks with one cell in eight
+  redrawn, and 2 by 2 blocks in 16 designs.
+- **Thousands of repeats are given up if they seem to save little,** since they take seconds to
+  weigh. So 4 by 4 blocks of just two kinds, in 40 designs, take 55,000 characters at 320 by 320,
+  where 43,000 would do.
+- **A large grid with many repeats is painted in bands of rows,** and no rectangle crosses from one
+  to the next. That has made codes up to 5% longer.
+- **A block that's rare can be missed among many that look like it,** since only the last 16
+  sightings of each corner are remembered.
+- **Repeated wiring is found only if the wires are in a regular order,** such as room by room.
 
 ## Send a long code, and paste a chat
 `blueprint_split` gives the messages to post, for a chat that allows at least 64 characters. A code
@@ -227,9 +251,11 @@ either end. Any other isn't found, so put a space or a newline between pastes.
   right one's SHA-256.
 
 **Only tested:**
-- That the encoder finds the rectangles, repeats and mirrors that you'd expect, such as the copied
-  half of a random floor plan, or the rooms of a town. It can miss some, and in a base of thousands
-  of small blocks it can miss most, even at 224 by 224. Its speed is only measured.
+- That the encoder finds the rectangles, repeats and mirrors that you'd expect, within the limits
+  above. The tests have the rooms of towns, small blocks up to 320 by 320, and the copied or
+  mirrored halves of floor plans and of floors that a curved wall or a river crosses.
+- That encoding is quick. hosts/c/bases.c holds bases of small blocks, with and without scattered
+  changes, to a multiple of the time that a grid with nothing to repeat takes.
 - That a code with a changed, missing, doubled or swapped character, or one that's cut short, is
   refused. The checksum is a CRC-32, which catches accidents and not forgery.
 - That a mistyped or cut piece isn't used, and that other buildings' pieces get other fingerprints.

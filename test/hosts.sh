@@ -10,9 +10,16 @@ done
 
 dist/tests
 dist/costs
-dist/bench 256
+
+# README's towns may grow by 2%, and the barracks not at all.
+dist/bench 64 > dist/bench.txt
+test "$(awk '$1 == "town" { print $2 }' dist/bench.txt)" -le 368
+dist/bench 256 > dist/bench.txt
+cat dist/bench.txt
+test "$(awk '$1 == "town" { print $2 }' dist/bench.txt)" -le 2737
 
 dist/demo copy < hosts/c/barracks.txt > dist/code.txt
+test "$(tr -d '\n' < dist/code.txt | wc -c)" -le 108
 dist/demo paste < dist/code.txt > dist/pasted.txt
 grep -v '^needs ' dist/pasted.txt | diff hosts/c/barracks.txt -
 grep -qx 'needs 12 of b' dist/pasted.txt

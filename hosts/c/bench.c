@@ -36,6 +36,12 @@ static uint32_t maze(int x, int y) { return scramble(x, y) % 2; }
 static uint32_t crowded(int x, int y) { return scramble(x, y) % 12; }
 static uint32_t unique(int x, int y) { return scramble(x, y); }
 
+// This is the slowest base of 256 by 256 that we've found.
+static uint32_t patched(int x, int y) {
+  if (scramble(2000 + x, y) % 6 == 0) return 1 + scramble(x, y) % 8;
+  return 1 + scramble(1000 + scramble(x / 3, y / 5) % 4, y % 5 * 3 + x % 3) % 8;
+}
+
 static double now_ms(void) { return 1000.0 * clock() / CLOCKS_PER_SEC; }
 
 static void measure(const char *name, uint32_t kind_at(int x, int y)) {
@@ -91,4 +97,5 @@ int main(int argc, char **argv) {
   MEASURE(maze);
   MEASURE(crowded);
   MEASURE(unique);
+  MEASURE(patched);
 }
