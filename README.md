@@ -99,7 +99,7 @@ FORMAT.md describes the code itself.
 A 64 by 64 town of five room designs takes 361 characters, 5 ms to encode and 0.1 ms to decode. At
 256 by 256 it's 2,684 characters, 60 ms and 0.8 ms. hosts/c/bench.c measures these.
 
-**The slowest 256 by 256 building that we found takes about 5 s to encode,** and the game can't
+**The slowest 256 by 256 building that we found takes 5 or 6 s to encode,** and the game can't
 cancel that, so encode large selections away from the frame loop. It's `patched` in bench.c: 3 by 5
 blocks in four designs, with one cell in six redrawn. It was the slowest of 400 such bases, so there
 may be slower ones. A random maze takes under a second at that size, and 9 s at 1,024 by 1,024.

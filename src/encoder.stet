@@ -197,7 +197,6 @@ fn Draft.affordable(self, stamps: [Stamp]) -> [Stamp] {
   // has been seen since then. Each step down may cost little, while together they cost a lot.
   var count = stamps.size, generous: Size? = none, shortest = Int.max_value()
   while count > min_trials {
-    invariant count <= stamps.size and (generous else 0) <= stamps.size
     decreases count
 
     painting = @paint(stamps[..count])
@@ -233,6 +232,8 @@ fn Draft.worthwhile(self, stamps: [Stamp]) -> List<Stamp> {
   while not is_settled {
     invariant @can_measure(kept) and is_choice_of(kept.stamps, stamps)
     invariant size == size_with(kept.stamps, @grid, @wiring)
+
+    // This is what the rounds are for.
     invariant if is_settled {
       every at in 0..kept.stamps.size { size_with(kept.stamps.without(at), @grid, @wiring) > size }
     }
@@ -245,8 +246,6 @@ fn Draft.worthwhile(self, stamps: [Stamp]) -> List<Stamp> {
     is_settled = true
     for turn, stamp in reverse stamps {
       invariant kept.stamps.size + Int(not is_settled) <= kept_before
-      invariant @can_measure(kept) and is_choice_of(kept.stamps, stamps)
-      invariant size == size_with(kept.stamps, @grid, @wiring)
       invariant if is_settled {
         every tried, other in kept.stamps {
           stamps[..turn].has(other) or size_with(kept.stamps.without(tried), @grid, @wiring) > size

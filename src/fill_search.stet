@@ -89,8 +89,6 @@ pub fn list_cells(grid: Grid) -> List<Fill> {
         and spelling.first_cell(fill.rect, grid.extent) == at
     }
 
-    invariant every at in 0..cell { painted(grid.extent, fills, at) == grid.tiles[at] }
-
     (x, y) = grid.extent.locate(cell)
     fills.push(Fill { rect: Rect.of_cell(x, y), tile })
   }

@@ -37,20 +37,7 @@ pub proof fn sizes_join(upper: [Fill], lower: [Fill], count: Int, extent: Extent
       - fill_text(lower[0], 0, extent, last_tile).size
       + fill_text(lower[0], cell_after(upper, upper.size, extent), extent, last_tile).size
 
-  if count > 1 {
-    sizes_join(upper, lower, count - 1, extent, last_tile)
-  } else {
-    size_of_start(upper, lower, upper.size, extent, last_tile)
-  }
-}
-
-proof fn size_of_start(upper: [Fill], lower: [Fill], count: Int, extent: Extent, last_tile: Int) {
-  require 0 <= count <= upper.size
-
-  claim size_up_to(upper + lower, count, extent, last_tile)
-    == size_up_to(upper, count, extent, last_tile)
-
-  if count > 0 { size_of_start(upper, lower, count - 1, extent, last_tile) }
+  if count > 1 { sizes_join(upper, lower, count - 1, extent, last_tile) }
 }
 
 // This leaves out the number that starts the list.

@@ -217,8 +217,6 @@ fn bands_of(extent: Extent, stamp_count: Size) -> List<Rect> {
   is_cut = stamp_count > most_uncut(extent)
   rows = if is_cut { max(min_band_rows, band_cells / extent.width) } else { extent.height }
   while top < extent.height {
-    invariant top == top_of(bands, bands.size) and bands.size <= top <= extent.height
-    invariant every at, band in bands { is_band(band, extent) and band.y == top_of(bands, at) }
     decreases extent.height - top
 
     height = min(rows, extent.height - top)

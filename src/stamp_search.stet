@@ -58,7 +58,6 @@ pub fn propose_stamps(grid: Grid) -> List<Stamp> {
   corners = search.is_corner.count(is_corner => is_corner)
   var sightings = Sightings(corners * Style.all.size * fingerprints_per_corner)
   for cell in 0..grid.tiles.size {
-    invariant search.comparisons_left <= base_comparisons + comparisons_per_cell * cell
     invariant every proposal in proposals { grid.agrees_with(search.images, proposal.stamp) }
 
     (x, y) = grid.extent.locate(cell)
@@ -192,10 +191,7 @@ fn Search.best_match(
   claim if result is some(found) { @grid.agrees_with(@images, found.stamp) }
 
   var best: Proposal? = none
-  for tried, seen in sightings.of(wanted) {
-    invariant -tried * max_side * max_side < @comparisons_left <= old @comparisons_left
-    invariant if best is some(found) { @grid.agrees_with(@images, found.stamp) }
-
+  for seen in sightings.of(wanted) {
     seed = Stamp {
       style: seen.style,
       target: Rect.of_cell(x, y),
