@@ -54,6 +54,10 @@ None.
   check and isn't a piece. It may be of any version, and needn't describe a building.
 - A limit under 64 is refused first, even for a code that would fit. Spaces around the code are
   ignored, and other text is refused, as in decoding.
+- Decoding and splitting refuse two sorts of paste in different words. If `BP` has no digit after
+  it, splitting says that it isn't a code, while decoding says that it's damaged or, if its check is
+  right, from another version. If it has the digit and a right check, but isn't one word, splitting
+  says that it's damaged, while decoding says that it's malformed or from another version.
 - The same code and limit always give the same messages.
 - A set can have up to 52^6 - 1 pieces, which is enough for a code of 600 GB under any limit. A code
   that needs more is refused as too much work.
