@@ -3,6 +3,7 @@ import ./src/envelope
 import ./src/numerals { zigzag }
 import ./src/pieces { Piece, SetId }
 import /tests/forge { forge }
+import /tests/samples { barracks }
 import /tests/sketch { sketch, wire }
 import /tests/towns { town }
 
@@ -26,6 +27,13 @@ test "a code is accepted exactly up to each limit" {
   expect decode(code, Limits { max_cells: 6, max_work: work }).building.cells.size == 6
   expect decode(code, Limits { max_cells: 5, max_work: work }) fails :too_many_cells
   expect decode(code, Limits { max_cells: 6, max_work: work - 1 }) fails :too_much_work
+}
+
+test "a code that's over both limits is refused for its cells, unless it's too long to read" {
+  expect decode(barracks, Limits { max_cells: 286, max_work: 108 }) fails :too_many_cells
+  expect decode(barracks, Limits { max_cells: 286, max_work: 107 }) fails :too_much_work
+  expect decode(barracks, Limits { max_cells: 287, max_work: 857 }) fails :too_much_work
+  expect decode(barracks, Limits { max_cells: 287, max_work: 858 }).building.cells.size == 287
 }
 
 test "a short code for a vast grid is refused" {
@@ -68,6 +76,16 @@ test "a town is restored from a code of letters and digits" (seed: u64) {
   cells = building.cells.size
   limits = Limits { max_cells: cells, max_work: 11 * cells + building.wires.size + code.size }
   expect decode(code, limits).building == building
+}
+
+fn row_of(width: u16) -> Building {
+  Building { width, height: 1, cells: List<Part?>.filled(width, Part { kind: 7, facing: :north }) }
+}
+
+test "a plain list wins a tie with a rectangle" {
+  expect encode(row_of(3)) == "BP1dbbCdbbbaadflurh"
+  expect decode("BP1dbbCbcdbaaAlhCFe", roomy).building == row_of(3)
+  expect encode(row_of(4)) == "BP1ebbCbcebaarpCPOc"
 }
 
 test "the longest row and the longest column are restored" {

@@ -145,6 +145,14 @@ test "codes that are over a limit use none of the budget" {
     == List.filled(100, Contents.refused(:too_many_cells)) + [listed_barracks().contents]
 }
 
+test "codes with a repeat of wires that reaches back too far use their share of the budget" {
+  codes = List.filled_by(17, key => forge([1, 1, 1, key, 1, 1, 0, 1, 0, 1, 1_000_000]).utf8_lossy())
+  expect codes[0] == "BP1bbbabbabab19230OUommUf" and codes[16] == "BP1bbbqbbabab19230OqVSxjc"
+  for code in codes { expect decode(code, roomy) fails :malformed }
+  expect contents_of(codes)
+    == List.filled(16, Contents.refused(:malformed)) + [:refused(:too_much_work)]
+}
+
 test "a chat of towns is listed as it's gathered, with what picking each gives" (seed: u64) {
   var rng = random.new(seed), words = List<Text>()
   for _ in 0..rng.below(6) {

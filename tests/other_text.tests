@@ -10,9 +10,12 @@ test "a good code isn't blamed for the text around it" {
     "{barracks}.",
     "{barracks}\u{a0}",
     "{barracks}\0",
+    "{barracks}\u{b}",
     "`{barracks}`",
     "try {barracks}",
     "{barracks} {barracks}",
+    "{barracks} BP1",
+    "BP11260p1260paaaadPKXcj.",  // This code is over the cell limit.
     split(barracks, 64).join("\n"),
   )
 
@@ -36,6 +39,12 @@ test "a paste with no intact word is still damaged, or not a code" {
 test "spaces and newlines aren't other text" {
   expect decode("\t{barracks}\n", roomy) == decode(barracks, roomy)
   expect decode("{split(barracks, 64)[0]}\n", roomy) fails :only_a_piece
+}
+
+test "a form feed isn't other text" {
+  pasted = each("\u{c}{barracks}", "{barracks}\u{c}")
+  expect decode(pasted, roomy) == decode(barracks, roomy)
+  expect split(pasted, 2000) == [barracks]
 }
 
 test "the limits on work and on messages come before other text, and gathering allows it" {

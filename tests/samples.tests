@@ -1,8 +1,11 @@
-// Codes and pieces for the tests of splitting, gathering and browsing.
+// Limits, buildings and codes that several tests share.
 
-import /blueprint { encode }
+import /blueprint { Limits, encode }
 import /src/building { Building, Part }
 import /src/envelope
+
+// These are the limits in README.md's example.
+pub const roomy = Limits { max_cells: 1 << 16, max_work: 1 << 20 }
 
 pub const barracks =
   "BP1Phn2KF2h1NaaaaldJBdrqvhb3xcjqtfirl1gcftcg3lcezd1Tkvn1kch2jcocb1kcb2ji1Hm3occ"
