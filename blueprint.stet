@@ -8,6 +8,7 @@ import ./src/format
 import ./src/grid { Grid }
 import ./src/listing { is_list_for }
 import ./src/numerals { is_alphanumeric }
+import ./src/paste
 import ./src/pieces { Count }
 import ./src/plan { Plan }
 import ./src/refusal { Refusal }
@@ -191,7 +192,7 @@ export fn decode(pasted: [u8], limits: Limits) -> Decoded fails Refusal {
   }
 
   // A good code or piece is never blamed for the text around it.
-  claim (fails :other_text) == (pasted.size <= limits.max_work and words.has_other_text(pasted))
+  claim (fails :other_text) == (pasted.size <= limits.max_work and paste.has_other_text(pasted))
   claim if fails :damaged | :not_a_code {
     every word in words.all_in(pasted) { not words.is_intact(word) }
   }
@@ -214,7 +215,7 @@ export fn split(code: [u8], limit: Int) -> List<Text> fails Refusal {
   }
 
   // A good code or piece is never blamed for the text around it.
-  claim (fails :other_text) == (limit >= 64 and words.has_other_text(code))
+  claim (fails :other_text) == (limit >= 64 and paste.has_other_text(code))
   claim if fails :damaged | :not_a_code {
     every word in words.all_in(code) { not words.is_intact(word) }
   }
@@ -234,7 +235,7 @@ export fn split(code: [u8], limit: Int) -> List<Text> fails Refusal {
   }
 
   if limit < lowest_limit { fail :limit_too_low }
-  if words.is_among_other_text(code) { fail :other_text }
+  if paste.is_among_other_text(code) { fail :other_text }
   word = words.classify(code.trim()) else fail :not_a_code
   whole = match word {
     :code(text) => text

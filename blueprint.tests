@@ -185,7 +185,7 @@ test "a real code is refused after any one slip of the hand" {
 
 test "a code that's cut short is refused even if its checksum happens to fit" (seed: u64) {
   code = encode(town(seed))
-  body = envelope.open(code)
+  body = paste.open(code)
   for end in 0..body.size {
     expect decode(envelope.seal(body[..end]), roomy) fails :malformed
   }

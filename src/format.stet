@@ -11,6 +11,7 @@ import ./envelope
 import ./geometry { Area, Extent, Rect, Side, max_side }
 import ./numerals { Reader, is_alphanumeric, max_number, numeral, unzigzag, zigzag }
 import ./palette { Palette, PartKey, key_of, part_of }
+import ./paste
 import ./plan { Fill, Plan }
 import ./refusal { Refusal }
 import ./spelling {
@@ -29,7 +30,7 @@ pub fn write(plan: Plan) -> List<u8> {
   claim terminates
   claim result.size == code_size(plan)
   claim is_alphanumeric(result)
-  claim envelope.open(result) == body_text(plan)
+  claim paste.open(result) == body_text(plan)
   claim read(result) == plan
 
   var body = List<u8>()
@@ -45,17 +46,17 @@ pub fn write(plan: Plan) -> List<u8> {
 
 pub fn read(pasted: [u8]) -> Plan fails Refusal {
   claim if succeeds { result.is_in_bounds() }
-  claim if envelope.open(pasted) fails why {
+  claim if paste.open(pasted) fails why {
     fails refusal and refusal == why
   } else {
     succeeds or fails :malformed
   }
 
   claim every plan: Plan {
-    if envelope.open(pasted) returns text and is_body_of(plan, text) { succeeds and result == plan }
+    if paste.open(pasted) returns text and is_body_of(plan, text) { succeeds and result == plan }
   }
 
-  body = envelope.open(pasted)
+  body = paste.open(pasted)
   var reader = Reader { rest: body }
   width = reader.number_up_to(max_side)
   height = reader.number_up_to(max_side)

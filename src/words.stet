@@ -37,42 +37,6 @@ pub spec fn is_intact_code(text: [u8]) -> Bool {
 
 pub spec fn is_intact(text: [u8]) -> Bool { is_intact_code(text) or pieces.read(text) is not none }
 
-// Whether a code or a piece is one of the paste's words, and isn't all that it has besides spaces.
-pub spec fn has_other_text(pasted: [u8]) -> Bool {
-  any word in all_in(pasted) { is_intact(word) and word != pasted.trim() }
-}
-
-pub fn is_among_other_text(pasted: [u8]) -> Bool {
-  claim result == has_other_text(pasted)
-
-  // Nearly every paste is one word, and then there's nothing to search for.
-  if pasted.trim().all(is_letter_or_digit) {
-    spec start = spaces_from(pasted, 0)
-    proof only_word(pasted, start, start + pasted.trim().size)
-    return false
-  }
-
-  find(pasted).any(word => word is not :damaged)
-}
-
-// If a text's letters and digits are all in one stretch, then it has no other word.
-proof fn only_word(text: [u8], start: Int, end: Int) {
-  require 0 <= start <= end <= text.size
-  require every at, byte in text {
-    (byte is 'a'..='z' | 'A'..='Z' | '0'..='9') == (start <= at < end)
-  }
-
-  claim every word in all_in(text) { word.is_empty() or word == text[start..end] }
-
-  decreases text.size
-
-  if start > 0 {
-    only_word(text[1..], start - 1, end - 1)
-  } else if end < text.size {
-    only_word(text[end + 1..], 0, 0)
-  }
-}
-
 // Returns none for ordinary talk.
 pub fn classify(word: [u8]) -> Word? {
   claim (result is some(:code(_))) == is_intact_code(word)

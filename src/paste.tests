@@ -1,3 +1,5 @@
+import ./envelope { checksum, seal }
+
 // The checksum here was worked out with zlib.
 const sample = "BP1hello42aIgjyi"
 
