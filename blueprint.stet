@@ -235,15 +235,8 @@ export fn split(code: [u8], limit: Int) -> List<Text> fails Refusal {
   }
 
   if limit < lowest_limit { fail :limit_too_low }
-  if paste.is_among_other_text(code) { fail :other_text }
-  word = words.classify(code.trim()) else fail :not_a_code
-  whole = match word {
-    :code(text) => text
-    :piece(_) => fail :only_a_piece
-    :damaged => fail :damaged
-  }
-
-  if whole.size <= limit { return [whole] }
+  whole = paste.code_in(code) catch fault { fail fault.in_splitting }
+  if whole.size <= limit { return [whole.utf8() else panic("a code is ASCII")] }
   count = Count.of(whole.size.ceil_div(limit - pieces.overhead)) else fail :too_much_work
   pieces.cut(whole, count)
 }

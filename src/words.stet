@@ -37,13 +37,18 @@ pub spec fn is_intact_code(text: [u8]) -> Bool {
 
 pub spec fn is_intact(text: [u8]) -> Bool { is_intact_code(text) or pieces.read(text) is not none }
 
+// Whether the text has "BP", and then a digit for its version.
+pub fn begins_like_a_code(text: [u8]) -> Bool {
+  text.starts_with(prefix) and text.get(prefix.size) is some(version) and version.is_digit()
+}
+
 // Returns none for ordinary talk.
 pub fn classify(word: [u8]) -> Word? {
   claim (result is some(:code(_))) == is_intact_code(word)
   claim if result is some(:code(code)) { code.bytes == word }
   claim result?.as_piece() == pieces.read(word)
 
-  if not (word.starts_with(prefix) and (try word.get(prefix.size)).is_digit()) { return none }
+  if not begins_like_a_code(word) { return none }
   if pieces.read(word) is some(piece) { return :piece(piece) }
   if not (envelope.passes_check(word) and word.all(is_letter_or_digit)) { return :damaged }
   :code(word.utf8() else panic("a word is ASCII"))
