@@ -224,6 +224,10 @@ fn Canvas.paint(edit self, fill: Fill) {
 }
 
 fn paint_row(edit spots: [Spot], tile: Tile) {
+  proved require spots.all(spot => spot.coats <= max_coats)
+
+  // Without this, `find_fills` isn't known to return, and claims that call it have to assume so.
+  claim never panics
   claim coats_on(spots) == coats_on(old spots) + spots.size
 
   for edit spot in spots {

@@ -51,8 +51,7 @@ pub spec fn Painting.is_of(self, grid: Grid) -> Bool {
 spec fn Layer.is_of(self, grid: Grid, band: Rect, stamps: [Stamp]) -> Bool {
   require can_paint(grid, stamps), is_band(band, grid.extent), stamps.size <= Size.max_items()
 
-  paint(grid, band, touching(band, stamps)) returns _
-    and @fills == paint(grid, band, touching(band, stamps))
+  @fills == paint(grid, band, touching(band, stamps))
     and paint_rows(@fills, grid, stamps, band.y, band.bottom())
     and @length == size_up_to(@fills, @fills.size, grid.extent, grid.palette.parts.size)
     and @length <= 48 * @fills.size
