@@ -4,13 +4,13 @@
 // shortens the code. Each is judged by the length of the whole code with it and without it.
 
 import ./building { Building }
-import ./fill_search { list_cells }
 import ./format
 import ./geometry { Rect }
 import ./grid { Grid }
 import ./lengths { stamps_length }
 import ./numerals { length_of, numeral }
 import ./painting { Painting }
+import ./plain_list { list_cells }
 import ./plan { Plan }
 import ./savings { beats_a_plain_list, needs_its_runs, needs_its_stamps, plain_size, size_with }
 import ./spelling { can_spell, code_size, palette_text, wiring_text }
@@ -153,7 +153,7 @@ fn Draft.measure(self, painting: Painting) -> Size {
   @fixed_size + painting.length(@grid) + stamps_length(painting.stamps, @grid.extent)
 }
 
-fn Draft.paint(self, stamps: [Stamp]) -> Painting {
+fn Draft.painting_with(self, stamps: [Stamp]) -> Painting {
   proved require @can_use(stamps)
 
   claim never panics
@@ -199,7 +199,7 @@ fn Draft.affordable(self, stamps: [Stamp]) -> [Stamp] {
   while count > min_trials {
     decreases count
 
-    painting = @paint(stamps[..count])
+    painting = @painting_with(stamps[..count])
     effort = painting.effort(@grid)
     size = @measure(painting)
     if effort <= max_effort_per_round { generous = generous else count }
@@ -228,7 +228,7 @@ fn Draft.worthwhile(self, stamps: [Stamp]) -> List<Stamp> {
 
   claim result.is_empty() or size_with([], @grid, @wiring) > size_with(result, @grid, @wiring)
 
-  var kept = @paint(stamps), size = @measure(kept), is_settled = false
+  var kept = @painting_with(stamps), size = @measure(kept), is_settled = false
   while not is_settled {
     invariant @can_measure(kept) and is_choice_of(kept.stamps, stamps)
     invariant size == size_with(kept.stamps, @grid, @wiring)
@@ -261,7 +261,7 @@ fn Draft.worthwhile(self, stamps: [Stamp]) -> List<Stamp> {
   }
 
   // Stamps can each be needed by the others, and still do no good as a whole.
-  if kept.stamps.is_empty() or size < @measure(@paint([])) { kept.stamps } else { [] }
+  if kept.stamps.is_empty() or size < @measure(@painting_with([])) { kept.stamps } else { [] }
 }
 
 // Returns the painting without this stamp, if its code is no longer than `size`.

@@ -40,9 +40,9 @@ test "a code would be longer without any one of its stamps, or without them all"
   code = code_for(building)
   stamps = format.read(code).stamps
   draft = Draft.of(building)
-  expect stamps.is_empty() or draft.measure(draft.paint([])) > code.size
+  expect stamps.is_empty() or draft.measure(draft.painting_with([])) > code.size
   for stamp in stamps {
-    expect draft.measure(draft.paint(stamps.filter(other => other != stamp))) > code.size
+    expect draft.measure(draft.painting_with(stamps.filter(other => other != stamp))) > code.size
   }
 }
 

@@ -67,35 +67,6 @@ pub fn find_fills(extent: Extent, tiles: [Tile], stamped: [Rect]) -> List<Fill> 
   fills
 }
 
-// Returns a fill for each cell in turn, even the empty ones.
-pub fn list_cells(grid: Grid) -> List<Fill> {
-  proved require grid.is_sound()
-
-  claim never panics
-  claim can_spell_fills(result, grid.extent, grid.palette.parts.size)
-  claim result.sum(fill => fill.rect.area()) == grid.tiles.size
-  claim every cell, tile in grid.tiles { painted(grid.extent, result, cell) == tile }
-  claim fill_texts(result, grid.extent, grid.palette.parts.size)
-    == grid.tiles.map(tile => numeral(tile))
-
-  var fills = List<Fill>()
-  for cell, tile in grid.tiles {
-    invariant fills.size == cell and fills.sum(fill => fill.rect.area()) == cell
-    invariant every at, fill in fills {
-      fill.tile == grid.tiles[at]
-        and fill.rect.width == 1
-        and fill.rect.height == 1
-        and grid.extent.holds(fill.rect)
-        and spelling.first_cell(fill.rect, grid.extent) == at
-    }
-
-    (x, y) = grid.extent.locate(cell)
-    fills.push(Fill { rect: Rect.of_cell(x, y), tile })
-  }
-
-  fills
-}
-
 // Whether each spot wants its tile of the grid, unless it's stamped.
 spec fn Canvas.is_for(self, extent: Extent, tiles: [Tile], stamped: [Rect]) -> Bool {
   @extent == extent

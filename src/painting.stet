@@ -51,8 +51,8 @@ pub spec fn Painting.is_of(self, grid: Grid) -> Bool {
 spec fn Layer.is_of(self, grid: Grid, band: Rect, stamps: [Stamp]) -> Bool {
   require can_paint(grid, stamps), is_band(band, grid.extent), stamps.size <= Size.max_items()
 
-  @fills == paint(grid, band, touching(band, stamps))
-    and paint_rows(@fills, grid, stamps, band.y, band.bottom())
+  @fills == find_band_fills(grid, band, touching(band, stamps))
+    and are_right_in_rows(@fills, grid, stamps, band.y, band.bottom())
     and @length == size_up_to(@fills, @fills.size, grid.extent, grid.palette.parts.size)
     and @length <= 48 * @fills.size
 }
@@ -63,11 +63,17 @@ pub spec fn fills_around(grid: Grid, stamps: [Stamp]) -> List<Fill> {
 
   bands = bands_of(grid.extent, stamps.size)
   if not are_bands_of(bands, grid.extent) { return [] }
-  bands.flat_map(band => paint(grid, band, touching(band, stamps)))
+  bands.flat_map(band => find_band_fills(grid, band, touching(band, stamps)))
 }
 
 // Whether the fills stay within these rows, and get every cell there right that has no stamp.
-pub spec fn paint_rows(fills: [Fill], grid: Grid, stamps: [Stamp], top: Int, bottom: Int) -> Bool {
+pub spec fn are_right_in_rows(
+  fills: [Fill],
+  grid: Grid,
+  stamps: [Stamp],
+  top: Int,
+  bottom: Int,
+) -> Bool {
   width = grid.extent.width
   can_spell_fills(fills, grid.extent, grid.palette.parts.size)
     and (every fill in fills { top <= fill.rect.y and fill.rect.bottom() <= bottom })
@@ -88,7 +94,7 @@ fn Layer.of(grid: Grid, band: Rect, stamps: [Stamp]) -> Layer {
   claim terminates
   claim result.is_of(grid, band, stamps)
 
-  fills = paint(grid, band, touching(band, stamps))
+  fills = find_band_fills(grid, band, touching(band, stamps))
   Layer { length: fills_length(fills, grid.extent, u32(grid.palette.parts.size)), fills }
 }
 
@@ -137,12 +143,13 @@ pub fn Painting.fills(self, grid: Grid) -> List<Fill> {
 
   claim never panics
   claim result == fills_around(grid, @stamps)
-  claim paint_rows(result, grid, @stamps, 0, grid.extent.height)
+  claim are_right_in_rows(result, grid, @stamps, 0, grid.extent.height)
 
   var fills = List<Fill>()
   for at, layer in @layers {
-    invariant fills == @bands[..at].flat_map(band => paint(grid, band, touching(band, @stamps)))
-    invariant paint_rows(fills, grid, @stamps, 0, top_of(@bands, at))
+    invariant fills
+      == @bands[..at].flat_map(band => find_band_fills(grid, band, touching(band, @stamps)))
+    invariant are_right_in_rows(fills, grid, @stamps, 0, top_of(@bands, at))
 
     proof rows_join(fills, layer.fills, grid, @stamps, @bands[at].y, @bands[at].bottom())
     fills.extend(layer.fills)
@@ -165,7 +172,8 @@ pub fn Painting.length(self, grid: Grid) -> Size {
   var count = 0, length = 0, next_cell: Area = 0
   spec var above = List<Fill>()
   for at, layer in @layers {
-    invariant above == @bands[..at].flat_map(band => paint(grid, band, touching(band, @stamps)))
+    invariant above
+      == @bands[..at].flat_map(band => find_band_fills(grid, band, touching(band, @stamps)))
     invariant count == above.size and next_cell == cell_after(above, count, extent)
     invariant length == size_up_to(above, count, extent, last_tile) and length <= 96 * count
     invariant count <= top_of(@bands, at) * extent.width
@@ -256,13 +264,13 @@ proof fn touching_without(band: Rect, stamps: List<Stamp>, at: Int) {
 }
 
 // Paints a band as if it were a grid of its own.
-fn paint(grid: Grid, band: Rect, stamps: [Stamp]) -> List<Fill> {
+fn find_band_fills(grid: Grid, band: Rect, stamps: [Stamp]) -> List<Fill> {
   proved require can_paint(grid, stamps), is_band(band, grid.extent)
   proved require stamps.all(stamp => touches(band, stamp))
 
   claim never panics
   claim terminates
-  claim paint_rows(result, grid, stamps, band.y, band.bottom())
+  claim are_right_in_rows(result, grid, stamps, band.y, band.bottom())
 
   extent = Extent { width: band.width, height: band.height }
   tiles = grid.tiles[band.y * band.width..band.bottom() * band.width]
@@ -315,9 +323,10 @@ proof fn rows_join(
   bottom: Int,
 ) {
   require 0 <= cut <= bottom
-  require paint_rows(upper, grid, stamps, 0, cut), paint_rows(lower, grid, stamps, cut, bottom)
+  require are_right_in_rows(upper, grid, stamps, 0, cut),
+    are_right_in_rows(lower, grid, stamps, cut, bottom)
 
-  claim paint_rows(upper + lower, grid, stamps, 0, bottom)
+  claim are_right_in_rows(upper + lower, grid, stamps, 0, bottom)
 
   prove every cell in 0..grid.tiles.size {
     painted(grid.extent, upper + lower, cell)

@@ -79,7 +79,7 @@ pub fn Plan.cells(self) -> List<Part?> {
     }
   }
 
-  var tiles = paint(@extent, @fills)
+  var tiles = draw_fills(@extent, @fills)
   apply_stamps(edit tiles, @extent, @stamps, images_of(@palette))
   tiles.map(tile => @palette.cell(tile))
 }
@@ -94,7 +94,7 @@ pub spec fn painted(extent: Extent, fills: [Fill], cell: Int) -> Tile {
   }
 }
 
-fn paint(extent: Extent, fills: [Fill]) -> List<Tile> {
+fn draw_fills(extent: Extent, fills: [Fill]) -> List<Tile> {
   proved require fills.all(fill => extent.holds(fill.rect))
 
   claim never panics
