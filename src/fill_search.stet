@@ -5,11 +5,9 @@
 // of wall, a block of floor, and then its furniture.
 
 import ./geometry { Edge, Extent, Rect }
-import ./grid { Grid }
-import ./numerals { numeral }
 import ./palette { Tile, empty }
 import ./plan { Fill, painted }
-import ./spelling { can_spell_fills, cell_after, fill_texts }
+import ./spelling { can_spell_fills, cell_after }
 
 // No cell is painted more often than this, so a code's work stays in proportion to its grid, even
 // for a hundred walls inside one another.

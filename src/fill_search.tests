@@ -1,4 +1,5 @@
 import ./building { Building, Part }
+import ./grid { Grid }
 import /tests/sketch { sketch }
 
 fn rects(rows: [Str]) -> List<(Int, Int, Int, Int)> {

@@ -1,3 +1,4 @@
+import ./bands { few_stamps }
 import ./building { Building, Part }
 
 // A slab, where any cell below the first row repeats the one above it.

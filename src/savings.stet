@@ -3,9 +3,9 @@
 // Lengths come from spelling.stet, and not from the writer. All that this shares with the encoder's
 // choice is the painter, which is proved to paint whatever the other stamps leave.
 
+import ./band_fills { can_paint, fills_around }
 import ./grid { Grid }
 import ./numerals { numeral }
-import ./painting { can_paint, fills_around }
 import ./plan { Plan }
 import ./spelling { code_size, counted, palette_text, wiring_text }
 import ./stamp { Stamp }
