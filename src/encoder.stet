@@ -4,16 +4,14 @@
 // shortens the code. Each is judged by the length of the whole code with it and without it.
 
 import ./building { Building }
-import ./format
 import ./geometry { Rect }
 import ./grid { Grid }
-import ./lengths { stamps_length }
-import ./numerals { length_of, numeral }
+import ./lengths { FixedLength, code_length, fixed_length, fixed_size, stamps_length }
 import ./painting { Painting }
 import ./plain_list { list_cells }
 import ./plan { Plan }
 import ./savings { beats_a_plain_list, needs_its_runs, needs_its_stamps, plain_size, size_with }
-import ./spelling { can_spell, code_size, palette_text, wiring_text }
+import ./spelling { can_spell, code_size }
 import ./stamp { Stamp }
 import ./stamp_search { propose_stamps }
 import ./wire_search { find_links }
@@ -27,9 +25,8 @@ const min_trials = 8
 // those may not even save time, since the fills that take their place make every trial costlier.
 const max_effort_per_round = 4.0 * effort_per_round
 
-// What a building's code has to say, whichever stamps it uses. `fixed_size` is the length of all of
-// the code but its fills and its stamps.
-type Draft { grid: Grid, wiring: List<Link>, fixed_size: Size }
+// What a building's code has to say, whichever stamps it uses.
+type Draft { grid: Grid, wiring: List<Link>, fixed_length: FixedLength }
 
 pub fn plan_for(building: Building) -> Plan {
   proved require building.is_sound(), building.wires.size <= max_wires
@@ -48,7 +45,7 @@ pub fn plan_for(building: Building) -> Plan {
   plain = draft.plain_plan()
 
   // Among crowded parts, rectangles can cost more than the cells that they paint.
-  plan = if format.write(searched).size < format.write(plain).size { searched } else { plain }
+  plan = if code_length(searched) < code_length(plain) { searched } else { plain }
 
   // These are the two halves of `expand`.
   prove plan.cells() == building.cells by { prove plan.draws(draft.grid) }
@@ -94,15 +91,9 @@ fn Draft.plain_plan(self) -> Plan {
 spec fn Draft.can_use(self, stamps: [Stamp]) -> Bool {
   @grid.is_sound()
     and @wiring.size <= max_wires
-    and @fixed_size == fixed_size_of(@grid, @wiring)
-    and @fixed_size <= 1 << 50
+    and @fixed_length == fixed_size(@grid.extent, @grid.palette, @wiring)
     and stamps.size <= @grid.tiles.size
     and stamps.all(stamp => stamp.fits(@grid.extent))
-}
-
-spec fn fixed_size_of(grid: Grid, wiring: [Link]) -> Int {
-  sides = numeral(grid.extent.width).size + numeral(grid.extent.height).size
-  3 + sides + palette_text(grid.palette.parts).size + wiring_text(wiring).size + 6
 }
 
 fn Draft.of(building: Building) -> Draft {
@@ -117,8 +108,7 @@ fn Draft.of(building: Building) -> Draft {
   grid = Grid.of(building)
   hops = wiring.to_hops(building.wires, grid.extent)
   links = find_links(hops)
-  bare = format.write(Plan { extent: grid.extent, palette: grid.palette, wiring: links })
-  Draft { grid, wiring: links, fixed_size: bare.size - 2 * length_of(0) }
+  Draft { fixed_length: fixed_length(grid.extent, grid.palette, links), grid, wiring: links }
 }
 
 // Returns the plan that has these stamps, and fills for all the other cells.
@@ -150,7 +140,7 @@ fn Draft.measure(self, painting: Painting) -> Size {
   claim never panics
   claim result == size_with(painting.stamps, @grid, @wiring)
 
-  @fixed_size + painting.length(@grid) + stamps_length(painting.stamps, @grid.extent)
+  @fixed_length + painting.length(@grid) + stamps_length(painting.stamps, @grid.extent)
 }
 
 fn Draft.painting_with(self, stamps: [Stamp]) -> Painting {

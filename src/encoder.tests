@@ -1,4 +1,5 @@
 import ./building { Part }
+import ./format
 import ./stamp { Style }
 import /tests/floor_plans { floor_plan }
 import /tests/sketch { sketch }

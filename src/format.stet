@@ -176,6 +176,12 @@ const wide = 1
 const tall = 2
 const shape_count = 4
 
+// Returns the number that gives a fill's shape, and how many cells it skips.
+pub fn fill_placement(rect: Rect, next_cell: Area, extent: Extent) -> Int {
+  shape = wide * Int(rect.width > 1) + tall * Int(rect.height > 1)
+  (extent.index(rect.x, rect.y) - next_cell) * shape_count + shape
+}
+
 fn write_fills(edit out: List<u8>, plan: Plan) {
   claim out == old out + fills_text(plan.fills, plan.extent, plan.palette.parts.size)
 
@@ -195,8 +201,7 @@ fn write_fill(edit out: List<u8>, fill: Fill, next_cell: Area, extent: Extent, l
   claim out == old out + fill_text(fill, next_cell, extent, last_tile)
 
   rect = fill.rect
-  shape = wide * Int(rect.width > 1) + tall * Int(rect.height > 1)
-  placement = (extent.index(rect.x, rect.y) - next_cell) * shape_count + shape
+  placement = fill_placement(rect, next_cell, extent)
 
   // The very next cell needs only its tile, so crowded machinery costs a letter a cell.
   if placement > 0 { numerals.write(edit out, last_tile + placement) }
@@ -421,7 +426,6 @@ fn write_wiring(edit out: List<u8>, links: [Link]) {
 
 fn write_link(edit out: List<u8>, link: Link) {
   claim out == old out + link_text(link)
-  claim out.size <= old out.size + 36
 
   match link {
     :single(hop) => {
@@ -434,16 +438,6 @@ fn write_link(edit out: List<u8>, link: Link) {
       numerals.write(edit out, run.count)
     }
   }
-}
-
-// Returns how many characters a link takes.
-pub fn link_size(link: Link) -> Size {
-  claim result == link_text(link).size
-  claim result <= 36
-
-  var out = List<u8>()
-  write_link(edit out, link)
-  out.size
 }
 
 fn read_wiring(edit reader: Reader) -> List<Link> fails Refusal {

@@ -1,13 +1,82 @@
-// Works out how long a code's fills and stamps are, which is far quicker than writing them.
+// Works out how long a code or a part of one is, which is far quicker than writing it. The encoder
+// finds every length here, and each is proved to be that of the text in spelling.stet.
 
+import ./envelope { checksum_size, header }
+import ./format { fill_placement }
 import ./geometry { Area, Extent }
-import ./numerals { length_of, zigzag }
-import ./plan { Fill }
+import ./numerals { length_of, max_numeral_length, numeral, zigzag }
+import ./palette { Palette, Tile, key_of }
+import ./plan { Fill, Plan }
 import ./spelling {
-  can_spell_fills, can_spell_stamps, cell_after, counted_up_to, fill_text, fill_texts, last_target,
-  stamp_text, stamp_texts, stamps_text,
+  can_spell, can_spell_fills, can_spell_stamps, cell_after, code_size, counted_up_to, fill_text,
+  fill_texts, key_after, key_texts, last_target, link_text, palette_text, stamp_text, stamp_texts,
+  stamps_text, wiring_text,
 }
-import ./stamp { Stamp }
+import ./stamp { Stamp, Style }
+import ./wiring { Link, max_wires }
+
+// These bounds only show that no sum of lengths overflows. A fill is at most four numbers, a stamp
+// is five, and a link is at most three.
+pub const max_fill_length = 4 * max_numeral_length
+const max_stamp_length = 5 * max_numeral_length
+const max_link_length = 3 * max_numeral_length
+
+// The envelope, four numbers for the sides and two counts, and the longest palette and wiring.
+const max_fixed_length = header.size
+  + checksum_size
+  + max_numeral_length * (4 + Int(Tile.max_value()))
+  + max_link_length * max_wires
+
+pub type FixedLength = Int where 0 <= it <= max_fixed_length
+
+pub fn code_length(plan: Plan) -> Size {
+  proved require can_spell(plan), plan.wiring.size <= max_wires
+
+  claim never panics
+  claim result == code_size(plan)
+
+  (extent, last_tile) = (plan.extent, u32(plan.palette.parts.size))
+  proof size_is_of_text(plan.fills, plan.fills.size, extent, last_tile)
+  fixed_length(extent, plan.palette, plan.wiring)
+    + fills_length(plan.fills, extent, last_tile)
+    + length_of(plan.fills.size)
+    + stamps_length(plan.stamps, extent)
+}
+
+// The length of all of a code but its fills and its stamps, which no choice of those can change.
+pub spec fn fixed_size(extent: Extent, palette: Palette, links: [Link]) -> Int {
+  sides = numeral(extent.width).size + numeral(extent.height).size
+  3 + sides + palette_text(palette.parts).size + wiring_text(links).size + 6
+}
+
+pub fn fixed_length(extent: Extent, palette: Palette, links: [Link]) -> FixedLength {
+  proved require palette.is_sorted(), links.size <= max_wires
+
+  claim never panics
+  claim result == fixed_size(extent, palette, links)
+
+  sides = length_of(extent.width) + length_of(extent.height)
+  header.size + sides + palette_length(palette) + wiring_length(links) + checksum_size
+}
+
+fn palette_length(palette: Palette) -> Size {
+  proved require palette.is_sorted()
+
+  claim never panics
+  claim result == palette_text(palette.parts).size
+  claim result <= max_numeral_length * (1 + palette.parts.size)
+
+  var length = length_of(palette.parts.size), next_key = 0
+  for at, part in palette.parts {
+    invariant length == counted_up_to(key_texts(palette.parts), at).size
+    invariant next_key == key_after(palette.parts, at) and length <= max_numeral_length * (1 + at)
+
+    length += length_of(key_of(part) - next_key)
+    next_key = key_of(part) + 1
+  }
+
+  length
+}
 
 // The length of the first `count` fills, without the number that starts their list.
 pub spec fn size_up_to(fills: [Fill], count: Int, extent: Extent, last_tile: Int) -> Int {
@@ -22,7 +91,7 @@ pub proof fn size_is_of_text(fills: [Fill], count: Int, extent: Extent, last_til
   require 0 <= count <= fills.size
 
   claim counted_up_to(fill_texts(fills, extent, last_tile), count).size
-    == numerals.numeral(fills.size).size + size_up_to(fills, count, extent, last_tile)
+    == numeral(fills.size).size + size_up_to(fills, count, extent, last_tile)
 
   if count > 0 { size_is_of_text(fills, count - 1, extent, last_tile) }
 }
@@ -45,11 +114,13 @@ pub fn fills_length(fills: [Fill], extent: Extent, last_tile: u32) -> Size {
   proved require can_spell_fills(fills, extent, last_tile)
 
   claim never panics
-  claim result == size_up_to(fills, fills.size, extent, last_tile) and result <= 48 * fills.size
+  claim result == size_up_to(fills, fills.size, extent, last_tile)
+  claim fills.size <= extent.area() and result <= max_fill_length * fills.size
 
   var length = 0, next_cell: Area = 0
   for at, fill in fills {
-    invariant length == size_up_to(fills, at, extent, last_tile) and length <= 48 * at
+    invariant length == size_up_to(fills, at, extent, last_tile)
+    invariant at <= next_cell <= extent.area() and length <= max_fill_length * at
     invariant next_cell == cell_after(fills, at, extent)
 
     length += fill_length(fill, next_cell, extent, last_tile)
@@ -60,11 +131,11 @@ pub fn fills_length(fills: [Fill], extent: Extent, last_tile: u32) -> Size {
 }
 
 pub fn fill_length(fill: Fill, next_cell: Area, extent: Extent, last_tile: u32) -> Size {
-  claim result == fill_text(fill, next_cell, extent, last_tile).size and result <= 48
+  claim result == fill_text(fill, next_cell, extent, last_tile).size
+  claim result <= max_fill_length
 
   rect = fill.rect
-  skip = extent.index(rect.x, rect.y) - next_cell
-  placement = skip * 4 + Int(rect.width > 1) + 2 * Int(rect.height > 1)
+  placement = fill_placement(rect, next_cell, extent)
   Int(placement > 0) * length_of(last_tile + placement)
     + Int(rect.width > 1) * length_of(rect.width)
     + Int(rect.height > 1) * length_of(rect.height)
@@ -76,12 +147,13 @@ pub fn stamps_length(stamps: [Stamp], extent: Extent) -> Size {
 
   claim never panics
   claim result == stamps_text(stamps, extent).size
-  claim result <= 12 + 60 * extent.area()
+  claim result <= max_numeral_length + max_stamp_length * extent.area()
 
   var length = length_of(stamps.size), previous: Area = 0
   for at, stamp in stamps {
     invariant length == counted_up_to(stamp_texts(stamps, extent), at).size
-    invariant previous == last_target(stamps, at, extent) and length <= 12 + 60 * at
+    invariant previous == last_target(stamps, at, extent)
+    invariant length <= max_numeral_length + max_stamp_length * at
 
     length += stamp_length(stamp, previous, extent)
     previous = extent.index(stamp.target.x, stamp.target.y)
@@ -91,12 +163,40 @@ pub fn stamps_length(stamps: [Stamp], extent: Extent) -> Size {
 }
 
 fn stamp_length(stamp: Stamp, previous: Area, extent: Extent) -> Size {
-  claim result == stamp_text(stamp, previous, extent).size and result <= 60
+  claim result == stamp_text(stamp, previous, extent).size and result <= max_stamp_length
 
   distance = extent.index(stamp.target.x, stamp.target.y) - previous
-  length_of(distance * 3 + Int(stamp.style))
+  length_of(distance * Style.all.size + Int(stamp.style))
     + length_of(stamp.target.width)
     + length_of(stamp.target.height)
     + length_of(zigzag(stamp.source_x - stamp.target.x))
     + length_of(zigzag(stamp.source_y - stamp.target.y))
+}
+
+fn wiring_length(links: [Link]) -> Size {
+  proved require links.size <= max_wires
+
+  claim never panics
+  claim result == wiring_text(links).size
+  claim result <= max_numeral_length + max_link_length * links.size
+
+  var length = length_of(links.size)
+  for at, link in links {
+    invariant length == counted_up_to(links.map(link_text), at).size
+    invariant length <= max_numeral_length + max_link_length * at
+
+    length += link_length(link)
+  }
+
+  length
+}
+
+pub fn link_length(link: Link) -> Size {
+  claim result == link_text(link).size
+  claim result <= max_link_length
+
+  match link {
+    :single(hop) => length_of(zigzag(hop.offset) + 1) + length_of(zigzag(hop.span))
+    :repeat(run) => length_of(0) + length_of(run.distance) + length_of(run.count)
+  }
 }

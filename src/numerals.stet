@@ -10,6 +10,9 @@ pub const letter_count = 52
 // Every number in a code fits with room to spare: the largest is a u32 with a few flags.
 pub const max_number = 1 << 40
 
+// The largest takes 11 digits and a letter.
+pub const max_numeral_length = 12
+
 pub type Number = Int where 0 <= it <= max_number
 type Letter = Int where 0 <= it < letter_count
 
@@ -75,7 +78,9 @@ pub fn is_letter_or_digit(byte: u8) -> Bool { byte.is_letter() or byte.is_digit(
 
 pub fn write(edit out: List<u8>, number: Number) {
   claim out == old out + numeral(number)
-  claim out.size <= old out.size + 12 by { digits_grow(number / letter_count, 99_999_999_999) }
+  claim out.size <= old out.size + max_numeral_length by {
+    digits_grow(number / letter_count, 99_999_999_999)
+  }
 
   write_digits(edit out, number / letter_count)
   out.push(letter(number % letter_count))
@@ -84,7 +89,7 @@ pub fn write(edit out: List<u8>, number: Number) {
 // How many characters `write` would add.
 pub fn length_of(number: Number) -> Size {
   claim result == numeral(number).size
-  claim result <= 12 by { digits_grow(number / letter_count, 99_999_999_999) }
+  claim result <= max_numeral_length by { digits_grow(number / letter_count, 99_999_999_999) }
 
   // Most numbers are this small, but too mixed in size for the processor to predict a loop.
   if number < 100 * letter_count {

@@ -1,6 +1,6 @@
 // Finds runs of wires that repeat earlier ones, as the wiring of repeated rooms does.
 
-import ./format
+import ./lengths { link_length }
 import ./numerals { numeral, numeral_grows }
 import ./savings { needs_its_runs, singles }
 import ./spelling { link_text, wiring_text }
@@ -76,9 +76,9 @@ fn shorter_link(hops: [Hop], offered: Run?) -> Link {
   claim is_short(result, hops, 0)
 
   if offered is some(run) {
-    spelled_out = hops[..run.count].sum(hop => format.link_size(:single(hop)))
+    spelled_out = hops[..run.count].sum(hop => link_length(:single(hop)))
     prove spelled_out == spelled_size(singles(hops[..run.count]))
-    if format.link_size(:repeat(run)) < spelled_out { return :repeat(run) }
+    if link_length(:repeat(run)) < spelled_out { return :repeat(run) }
   }
 
   :single(hops[0])

@@ -2,6 +2,7 @@ import ./geometry { Extent }
 import ./palette { Palette }
 import ./plan { Plan }
 import ./wiring { unroll }
+import ./format
 
 fn code_size(wiring: [Link]) -> Int {
   format.write(Plan {
