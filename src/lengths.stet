@@ -9,15 +9,15 @@ import ./palette { Palette, Tile, key_of }
 import ./plan { Fill, Plan }
 import ./spelling {
   can_spell, can_spell_fills, can_spell_stamps, cell_after, code_size, counted_up_to, fill_text,
-  fill_texts, key_after, key_texts, last_target, link_text, palette_text, stamp_text, stamp_texts,
-  stamps_text, wiring_text,
+  fill_texts, fills_text, key_after, key_texts, last_target, link_text, palette_text, stamp_text,
+  stamp_texts, stamps_text, wiring_text,
 }
 import ./stamp { Stamp, Style }
 import ./wiring { Link, max_wires }
 
 // These bounds only show that no sum of lengths overflows. A fill is at most four numbers, a stamp
 // is five, and a link is at most three.
-pub const max_fill_length = 4 * max_numeral_length
+const max_fill_length = 4 * max_numeral_length
 const max_stamp_length = 5 * max_numeral_length
 const max_link_length = 3 * max_numeral_length
 
@@ -79,7 +79,7 @@ fn palette_length(palette: Palette) -> Size {
 }
 
 // The length of the first `count` fills, without the number that starts their list.
-pub spec fn size_up_to(fills: [Fill], count: Int, extent: Extent, last_tile: Int) -> Int {
+spec fn size_up_to(fills: [Fill], count: Int, extent: Extent, last_tile: Int) -> Int {
   claim result >= 0
 
   fill = fills.get(count - 1) else return 0
@@ -87,7 +87,7 @@ pub spec fn size_up_to(fills: [Fill], count: Int, extent: Extent, last_tile: Int
     + fill_text(fill, cell_after(fills, count - 1, extent), extent, last_tile).size
 }
 
-pub proof fn size_is_of_text(fills: [Fill], count: Int, extent: Extent, last_tile: Int) {
+proof fn size_is_of_text(fills: [Fill], count: Int, extent: Extent, last_tile: Int) {
   require 0 <= count <= fills.size
 
   claim counted_up_to(fill_texts(fills, extent, last_tile), count).size
@@ -97,7 +97,7 @@ pub proof fn size_is_of_text(fills: [Fill], count: Int, extent: Extent, last_til
 }
 
 // When two lists of fills are joined, only the first of the later ones changes its length.
-pub proof fn sizes_join(upper: [Fill], lower: [Fill], count: Int, extent: Extent, last_tile: Int) {
+proof fn sizes_join(upper: [Fill], lower: [Fill], count: Int, extent: Extent, last_tile: Int) {
   require 0 < count <= lower.size
 
   claim size_up_to(upper + lower, upper.size + count, extent, last_tile)
@@ -130,7 +130,7 @@ pub fn fills_length(fills: [Fill], extent: Extent, last_tile: u32) -> Size {
   length
 }
 
-pub fn fill_length(fill: Fill, next_cell: Area, extent: Extent, last_tile: u32) -> Size {
+fn fill_length(fill: Fill, next_cell: Area, extent: Extent, last_tile: u32) -> Size {
   claim result == fill_text(fill, next_cell, extent, last_tile).size
   claim result <= max_fill_length
 
@@ -140,6 +140,65 @@ pub fn fill_length(fill: Fill, next_cell: Area, extent: Extent, last_tile: u32) 
     + Int(rect.width > 1) * length_of(rect.width)
     + Int(rect.height > 1) * length_of(rect.height)
     + length_of(fill.tile)
+}
+
+// Some fills, and how long they'd be if no others came before them.
+pub type MeasuredFills { pub readonly fills: List<Fill>, length: Size }
+
+pub spec fn MeasuredFills.is_right(self, extent: Extent, last_tile: Int) -> Bool {
+  @length == size_up_to(@fills, @fills.size, extent, last_tile)
+    and @length <= max_fill_length * @fills.size
+}
+
+pub fn MeasuredFills.of(take fills: List<Fill>, extent: Extent, last_tile: u32) -> MeasuredFills {
+  proved require can_spell_fills(fills, extent, last_tile)
+
+  claim never panics
+  claim result.fills == fills and result.is_right(extent, last_tile)
+
+  MeasuredFills { length: fills_length(fills, extent, last_tile), fills }
+}
+
+pub spec fn joined(parts: [Frozen<MeasuredFills>]) -> List<Fill> {
+  parts.flat_map(part => part.value.fills)
+}
+
+// A part's first fill is measured again where it's joined on, so this allows for each fill twice.
+pub spec fn max_joined_length(count: Int) -> Int {
+  max_numeral_length + 2 * max_fill_length * count
+}
+
+// Returns the length of one list that has all of these fills, without going through them.
+pub fn joined_length(parts: [Frozen<MeasuredFills>], extent: Extent, last_tile: u32) -> Size {
+  proved require every part in parts { part.value.is_right(extent, last_tile) }
+  proved require can_spell_fills(joined(parts), extent, last_tile)
+  proved require joined(parts).size <= extent.area()
+
+  claim never panics
+  claim result == fills_text(joined(parts), extent, last_tile).size
+  claim result <= max_joined_length(joined(parts).size)
+
+  var count = 0, length = 0, next_cell: Area = 0
+  for at, part in parts {
+    invariant count == joined(parts[..at]).size
+    invariant next_cell == cell_after(joined(parts[..at]), count, extent)
+    invariant length == size_up_to(joined(parts[..at]), count, extent, last_tile)
+    invariant length <= 2 * max_fill_length * count
+
+    if (part.fills.first(), part.fills.last()) is (some(first), some(last)) {
+      prove joined(parts) == joined(parts[..at]) + part.fills + joined(parts[at + 1..])
+      prove joined(parts)[count] == first and joined(parts)[count + part.fills.size - 1] == last
+      proof sizes_join(joined(parts[..at]), part.fills, part.fills.size, extent, last_tile)
+      length += part.length
+        - fill_length(first, 0, extent, last_tile)
+        + fill_length(first, next_cell, extent, last_tile)
+      count += part.fills.size
+      next_cell = extent.index(last.rect.x, last.rect.y) + 1
+    }
+  }
+
+  proof size_is_of_text(joined(parts), count, extent, last_tile)
+  length_of(count) + length
 }
 
 pub fn stamps_length(stamps: [Stamp], extent: Extent) -> Size {

@@ -5,12 +5,11 @@ import ./band_fills { are_right_in_rows, can_paint, fills_around, find_band_fill
 import ./bands {
   are_bands_of, bands_of, is_band, most_uncut, top_of, touches, touching, touching_without,
 }
-import ./geometry { Area, Rect }
+import ./geometry { Rect }
 import ./grid { Grid }
-import ./lengths { fill_length, fills_length, size_is_of_text, size_up_to, sizes_join }
-import ./numerals { length_of }
+import ./lengths { MeasuredFills, joined, joined_length, max_joined_length }
 import ./plan { Fill }
-import ./spelling { cell_after, fills_text }
+import ./spelling { fills_text }
 import ./stamp { Stamp }
 
 // A trial's effort is counted in cells painted. Each fill that it finds takes about as long as this
@@ -18,14 +17,11 @@ import ./stamp { Stamp }
 const effort_per_fill = 128.0
 const effort_per_stamp = 3.0
 
-// A band's fills, and how long they'd be if no others came before them.
-type Layer { fills: List<Fill>, length: Size }
-
-// Each band has a layer. A trial shares the layers that it doesn't change.
+// Each band has a layer of fills. A trial shares the layers that it doesn't change.
 pub type Painting {
   pub readonly stamps: List<Stamp>,
   bands: List<Rect>,
-  layers: List<Frozen<Layer>>,
+  layers: List<Frozen<MeasuredFills>>,
 }
 
 pub spec fn Painting.is_of(self, grid: Grid) -> Bool {
@@ -33,27 +29,26 @@ pub spec fn Painting.is_of(self, grid: Grid) -> Bool {
     and @bands == bands_of(grid.extent, @stamps.size)
     and are_bands_of(@bands, grid.extent)
     and @layers.size == @bands.size
-    and (every at, band in @bands { @layers[at].value.is_of(grid, band, @stamps) })
+    and (every at, band in @bands { is_layer_of(@layers[at].value, grid, band, @stamps) })
 }
 
-spec fn Layer.is_of(self, grid: Grid, band: Rect, stamps: [Stamp]) -> Bool {
+spec fn is_layer_of(layer: MeasuredFills, grid: Grid, band: Rect, stamps: [Stamp]) -> Bool {
   require can_paint(grid, stamps), is_band(band, grid.extent), stamps.size <= Size.max_items()
 
-  @fills == find_band_fills(grid, band, touching(band, stamps))
-    and are_right_in_rows(@fills, grid, stamps, band.y, band.bottom())
-    and @length == size_up_to(@fills, @fills.size, grid.extent, grid.palette.parts.size)
-    and @length <= 48 * @fills.size
+  layer.fills == find_band_fills(grid, band, touching(band, stamps))
+    and are_right_in_rows(layer.fills, grid, stamps, band.y, band.bottom())
+    and layer.is_right(grid.extent, grid.palette.parts.size)
 }
 
-fn Layer.of(grid: Grid, band: Rect, stamps: [Stamp]) -> Layer {
+fn layer_of(grid: Grid, band: Rect, stamps: [Stamp]) -> MeasuredFills {
   proved require can_paint(grid, stamps), is_band(band, grid.extent)
 
   claim never panics
   claim terminates
-  claim result.is_of(grid, band, stamps)
+  claim is_layer_of(result, grid, band, stamps)
 
   fills = find_band_fills(grid, band, touching(band, stamps))
-  Layer { length: fills_length(fills, grid.extent, u32(grid.palette.parts.size)), fills }
+  MeasuredFills.of(fills, grid.extent, u32(grid.palette.parts.size))
 }
 
 pub fn Painting.of(grid: Grid, take stamps: List<Stamp>) -> Painting {
@@ -64,7 +59,7 @@ pub fn Painting.of(grid: Grid, take stamps: List<Stamp>) -> Painting {
   claim result.is_of(grid) and result.stamps == stamps
 
   bands = bands_of(grid.extent, stamps.size)
-  layers = bands.map(band => Frozen.of(Layer.of(grid, band, stamps)))
+  layers = bands.map(band => Frozen.of(layer_of(grid, band, stamps)))
   Painting { stamps, bands, layers }
 }
 
@@ -80,13 +75,13 @@ pub fn Painting.without(self, grid: Grid, at: Size) -> Painting {
   bands = bands_of(grid.extent, stamps.size)
   if bands != @bands { return Painting.of(grid, stamps) }
 
-  var layers = List<Frozen<Layer>>()
+  var layers = List<Frozen<MeasuredFills>>()
   for position, band in bands {
     invariant layers.size == position
-    invariant every done, layer in layers { layer.value.is_of(grid, bands[done], stamps) }
+    invariant every done, layer in layers { is_layer_of(layer.value, grid, bands[done], stamps) }
 
     if touches(band, @stamps[at]) {
-      layers.push(Frozen.of(Layer.of(grid, band, stamps)))
+      layers.push(Frozen.of(layer_of(grid, band, stamps)))
     } else {
       proof touching_without(band, @stamps, at)
       layers.push(@layers[position])
@@ -105,18 +100,17 @@ pub fn Painting.fills(self, grid: Grid) -> List<Fill> {
 
   var fills = List<Fill>()
   for at, layer in @layers {
-    invariant fills
-      == @bands[..at].flat_map(band => find_band_fills(grid, band, touching(band, @stamps)))
-    invariant are_right_in_rows(fills, grid, @stamps, 0, top_of(@bands, at))
+    invariant fills == joined(@layers[..at])
 
-    proof rows_join(fills, layer.fills, grid, @stamps, @bands[at].y, @bands[at].bottom())
+    proof layers_join(self, grid, at + 1)
     fills.extend(layer.fills)
   }
 
+  proof layers_join(self, grid, @layers.size)
   fills
 }
 
-// Returns how long the list of fills is in a code, without going through them.
+// Returns how long the list of fills is in a code.
 pub fn Painting.length(self, grid: Grid) -> Size {
   proved require @is_of(grid)
 
@@ -124,33 +118,28 @@ pub fn Painting.length(self, grid: Grid) -> Size {
 
   claim never panics
   claim result == fills_text(all, grid.extent, grid.palette.parts.size).size
-  claim all.size <= grid.tiles.size and result <= 12 + 96 * grid.tiles.size
+  claim all.size <= grid.tiles.size and result <= max_joined_length(grid.tiles.size)
 
-  (extent, last_tile) = (grid.extent, u32(grid.palette.parts.size))
-  var count = 0, length = 0, next_cell: Area = 0
-  spec var above = List<Fill>()
-  for at, layer in @layers {
-    invariant above
-      == @bands[..at].flat_map(band => find_band_fills(grid, band, touching(band, @stamps)))
-    invariant count == above.size and next_cell == cell_after(above, count, extent)
-    invariant length == size_up_to(above, count, extent, last_tile) and length <= 96 * count
-    invariant count <= top_of(@bands, at) * extent.width
-    invariant next_cell <= top_of(@bands, at) * extent.width
+  proof layers_join(self, grid, @layers.size)
+  joined_length(@layers, grid.extent, u32(grid.palette.parts.size))
+}
 
-    if (layer.fills.first(), layer.fills.last()) is (some(first), some(last)) {
-      proof sizes_join(above, layer.fills, layer.fills.size, extent, last_tile)
-      length += layer.length
-        - fill_length(first, 0, extent, last_tile)
-        + fill_length(first, next_cell, extent, last_tile)
-      count += layer.fills.size
-      next_cell = extent.index(last.rect.x, last.rect.y) + 1
-    }
+// The first `count` layers together are the fills of the first `count` bands.
+proof fn layers_join(painting: Painting, grid: Grid, count: Int) {
+  require painting.is_of(grid), 0 <= count <= painting.layers.size
 
-    spec above = above + layer.fills
+  spec (stamps, bands, above) = (painting.stamps, painting.bands, joined(painting.layers[..count]))
+
+  claim above
+    == bands[..count].flat_map(band => find_band_fills(grid, band, touching(band, stamps)))
+  claim are_right_in_rows(above, grid, stamps, 0, top_of(bands, count))
+
+  if count > 0 {
+    last = count - 1
+    layers_join(painting, grid, last)
+    upper = joined(painting.layers[..last])
+    rows_join(upper, painting.layers[last].fills, grid, stamps, bands[last].y, bands[last].bottom())
   }
-
-  proof size_is_of_text(above, count, extent, last_tile)
-  length_of(count) + length
 }
 
 // Returns about how long it takes to try the painting without each of its stamps in turn.

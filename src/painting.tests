@@ -1,5 +1,7 @@
 import ./bands { few_stamps }
 import ./building { Building, Part }
+import ./lengths { fills_length }
+import ./numerals { length_of }
 
 // A slab, where any cell below the first row repeats the one above it.
 fn slab(width: Int, height: Int) -> Grid {
