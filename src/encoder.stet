@@ -4,9 +4,9 @@
 // shortens the code. Each is judged by the length of the whole code with it and without it.
 
 import ./building { Building }
-import ./geometry { Rect }
+import ./draft { Draft, is_choice_of }
 import ./grid { Grid }
-import ./lengths { FixedLength, code_length, fixed_length, fixed_size, stamps_length }
+import ./lengths { code_length }
 import ./painting { Painting }
 import ./plain_list { list_cells }
 import ./plan { Plan }
@@ -14,8 +14,7 @@ import ./savings { beats_a_plain_list, needs_its_runs, needs_its_stamps, plain_s
 import ./spelling { can_spell, code_size }
 import ./stamp { Stamp }
 import ./stamp_search { propose_stamps }
-import ./wire_search { find_links }
-import ./wiring { Link, max_wires, unroll, wires_in }
+import ./wiring { max_wires, unroll }
 
 // Only as many stamps are judged as one round of trials can afford.
 const effort_per_round = F64(1 << 27)
@@ -24,9 +23,6 @@ const min_trials = 8
 // A round may take this much if the code would be a quarter longer with fewer stamps. Dropping
 // those may not even save time, since the fills that take their place make every trial costlier.
 const max_effort_per_round = 4.0 * effort_per_round
-
-// What a building's code has to say, whichever stamps it uses.
-type Draft { grid: Grid, wiring: List<Link>, fixed_length: FixedLength }
 
 pub fn plan_for(building: Building) -> Plan {
   proved require building.is_sound(), building.wires.size <= max_wires
@@ -41,8 +37,8 @@ pub fn plan_for(building: Building) -> Plan {
   claim needs_its_runs(result.wiring, unroll(result.wiring))
 
   draft = Draft.of(building)
-  searched = draft.searched_plan()
-  plain = draft.plain_plan()
+  searched = searched_plan(draft)
+  plain = plain_plan(draft)
 
   // Among crowded parts, rectangles can cost more than the cells that they paint.
   plan = if code_length(searched) < code_length(plain) { searched } else { plain }
@@ -54,130 +50,47 @@ pub fn plan_for(building: Building) -> Plan {
 }
 
 // Whether the plan says what the draft does, and can be spelled and expanded with bounded work.
-spec fn Draft.is_met_by(self, plan: Plan) -> Bool {
+spec fn meets(plan: Plan, draft: Draft) -> Bool {
   can_spell(plan)
-    and plan.draws(@grid)
-    and plan.palette == @grid.palette
-    and plan.wiring == @wiring
-    and plan.stamps.sum(stamp => stamp.target.area()) <= 4 * @grid.tiles.size
-    and plan.fills.sum(fill => fill.rect.area()) <= 6 * @grid.tiles.size
+    and plan.draws(draft.grid)
+    and plan.palette == draft.grid.palette
+    and plan.wiring == draft.wiring
+    and plan.stamps.sum(stamp => stamp.target.area()) <= 4 * draft.grid.tiles.size
+    and plan.fills.sum(fill => fill.rect.area()) <= 6 * draft.grid.tiles.size
 }
 
-fn Draft.searched_plan(self) -> Plan {
-  proved require @can_use([])
+fn searched_plan(draft: Draft) -> Plan {
+  proved require draft.can_use([])
 
   claim never panics
   claim terminates
-  claim @is_met_by(result) and needs_its_stamps(result, @grid)
+  claim meets(result, draft) and needs_its_stamps(result, draft.grid)
 
-  proposed = propose_stamps(@grid)
-  judged = @affordable(proposed)
+  proposed = propose_stamps(draft.grid)
+  judged = affordable(draft, proposed)
   prove judged == proposed[..judged.size]
   prove judged.sum(stamp => stamp.target.area()) <= proposed.sum(stamp => stamp.target.area())
-  @plan(@worthwhile(judged))
+  draft.plan(worthwhile(draft, judged))
 }
 
-fn Draft.plain_plan(self) -> Plan {
-  proved require @can_use([])
+fn plain_plan(draft: Draft) -> Plan {
+  proved require draft.can_use([])
 
   claim never panics
-  claim @is_met_by(result) and result.stamps.is_empty()
-  claim code_size(result) == plain_size(@grid, @wiring)
-
-  Plan { extent: @grid.extent, palette: @grid.palette, fills: list_cells(@grid), wiring: @wiring }
-}
-
-// Whether any choice of these stamps can be spelled.
-spec fn Draft.can_use(self, stamps: [Stamp]) -> Bool {
-  @grid.is_sound()
-    and @wiring.size <= max_wires
-    and @fixed_length == fixed_size(@grid.extent, @grid.palette, @wiring)
-    and stamps.size <= @grid.tiles.size
-    and stamps.all(stamp => stamp.fits(@grid.extent))
-}
-
-fn Draft.of(building: Building) -> Draft {
-  proved require building.is_sound(), building.wires.size <= max_wires
-
-  claim never panics
-  claim result.can_use([]) and result.grid == Grid.of(building)
-  claim wires_in(result.wiring) == building.wires.size
-  claim wiring.from_hops(unroll(result.wiring), result.grid.extent) == building.wires
-  claim needs_its_runs(result.wiring, unroll(result.wiring))
-
-  grid = Grid.of(building)
-  hops = wiring.to_hops(building.wires, grid.extent)
-  links = find_links(hops)
-  Draft { fixed_length: fixed_length(grid.extent, grid.palette, links), grid, wiring: links }
-}
-
-// Returns the plan that has these stamps, and fills for all the other cells.
-fn Draft.plan(self, stamps: [Stamp]) -> Plan {
-  proved require @can_use(stamps), is_in_order(stamps)
-
-  claim can_spell(result)
-  claim never panics
-  claim terminates
-  claim code_size(result) == size_with(stamps, @grid, @wiring)
+  claim meets(result, draft) and result.stamps.is_empty()
+  claim code_size(result) == plain_size(draft.grid, draft.wiring)
 
   Plan {
-    extent: @grid.extent,
-    palette: @grid.palette,
-    fills: Painting.of(@grid, stamps).fills(@grid),
-    stamps,
-    wiring: @wiring,
+    extent: draft.grid.extent,
+    palette: draft.grid.palette,
+    fills: list_cells(draft.grid),
+    wiring: draft.wiring,
   }
 }
-
-// Whether this is a painting of the draft's grid, with stamps that can be spelled.
-spec fn Draft.can_measure(self, painting: Painting) -> Bool {
-  painting.is_of(@grid) and @can_use(painting.stamps) and is_in_order(painting.stamps)
-}
-
-fn Draft.measure(self, painting: Painting) -> Size {
-  proved require @can_measure(painting)
-
-  claim never panics
-  claim result == size_with(painting.stamps, @grid, @wiring)
-
-  @fixed_length + painting.length(@grid) + stamps_length(painting.stamps, @grid.extent)
-}
-
-fn Draft.painting_with(self, stamps: [Stamp]) -> Painting {
-  proved require @can_use(stamps)
-
-  claim never panics
-  claim terminates
-  claim @can_measure(result) and is_choice_of(result.stamps, stamps)
-
-  Painting.of(@grid, in_reading_order(stamps))
-}
-
-fn in_reading_order(stamps: [Stamp]) -> List<Stamp> {
-  claim is_choice_of(result, stamps) and result.size == stamps.size
-
-  stamps.sorted_by(stamp => (stamp.target.y, stamp.target.x))
-}
-
-// Whether the chosen stamps are some of the others, in reading order.
-spec fn is_choice_of(chosen: [Stamp], stamps: [Stamp]) -> Bool {
-  chosen.size <= stamps.size
-    and chosen.sum(stamp => stamp.target.area()) <= stamps.sum(stamp => stamp.target.area())
-    and (every stamp in chosen { stamps.has(stamp) })
-    and is_in_order(chosen)
-}
-
-spec fn is_in_order(stamps: [Stamp]) -> Bool {
-  every later in 0..stamps.size {
-    every earlier in 0..later { starts_by(stamps[earlier].target, stamps[later].target) }
-  }
-}
-
-spec fn starts_by(rect: Rect, other: Rect) -> Bool { (rect.y, rect.x) <= (other.y, other.x) }
 
 // Returns as many of the first stamps as there's time to judge.
-fn Draft.affordable(self, stamps: [Stamp]) -> [Stamp] {
-  proved require @can_use(stamps)
+fn affordable(draft: Draft, stamps: [Stamp]) -> [Stamp] {
+  proved require draft.can_use(stamps)
 
   claim never panics
   claim terminates
@@ -189,9 +102,9 @@ fn Draft.affordable(self, stamps: [Stamp]) -> [Stamp] {
   while count > min_trials {
     decreases count
 
-    painting = @painting_with(stamps[..count])
-    effort = painting.effort(@grid)
-    size = @measure(painting)
+    painting = draft.painting_with(stamps[..count])
+    effort = painting.effort(draft.grid)
+    size = draft.measure(painting)
     if effort <= max_effort_per_round { generous = generous else count }
     if generous is some(most) {
       shortest = min(shortest, size)
@@ -206,26 +119,30 @@ fn Draft.affordable(self, stamps: [Stamp]) -> [Stamp] {
 }
 
 // Drops stamps, starting from the last, until each one that's left shortens the code.
-fn Draft.worthwhile(self, stamps: [Stamp]) -> List<Stamp> {
-  proved require @can_use(stamps)
+fn worthwhile(draft: Draft, stamps: [Stamp]) -> List<Stamp> {
+  proved require draft.can_use(stamps)
 
   claim never panics
   claim terminates
   claim is_choice_of(result, stamps)
   claim every at in 0..result.size {
-    size_with(result.without(at), @grid, @wiring) > size_with(result, @grid, @wiring)
+    size_with(result.without(at), draft.grid, draft.wiring)
+      > size_with(result, draft.grid, draft.wiring)
   }
 
-  claim result.is_empty() or size_with([], @grid, @wiring) > size_with(result, @grid, @wiring)
+  claim result.is_empty()
+    or size_with([], draft.grid, draft.wiring) > size_with(result, draft.grid, draft.wiring)
 
-  var kept = @painting_with(stamps), size = @measure(kept), is_settled = false
+  var kept = draft.painting_with(stamps), size = draft.measure(kept), is_settled = false
   while not is_settled {
-    invariant @can_measure(kept) and is_choice_of(kept.stamps, stamps)
-    invariant size == size_with(kept.stamps, @grid, @wiring)
+    invariant draft.can_measure(kept) and is_choice_of(kept.stamps, stamps)
+    invariant size == size_with(kept.stamps, draft.grid, draft.wiring)
 
     // This is what the rounds are for.
     invariant if is_settled {
-      every at in 0..kept.stamps.size { size_with(kept.stamps.without(at), @grid, @wiring) > size }
+      every at in 0..kept.stamps.size {
+        size_with(kept.stamps.without(at), draft.grid, draft.wiring) > size
+      }
     }
 
     decreases kept.stamps.size + Int(not is_settled)
@@ -238,41 +155,46 @@ fn Draft.worthwhile(self, stamps: [Stamp]) -> List<Stamp> {
       invariant kept.stamps.size + Int(not is_settled) <= kept_before
       invariant if is_settled {
         every tried, other in kept.stamps {
-          stamps[..turn].has(other) or size_with(kept.stamps.without(tried), @grid, @wiring) > size
+          stamps[..turn].has(other)
+            or size_with(kept.stamps.without(tried), draft.grid, draft.wiring) > size
         }
       }
 
-      if @try_without(kept, stamp, size) is some(fewer) {
+      if try_without(draft, kept, stamp, size) is some(fewer) {
         kept = fewer
-        size = @measure(kept)
+        size = draft.measure(kept)
         is_settled = false
       }
     }
   }
 
   // Stamps can each be needed by the others, and still do no good as a whole.
-  if kept.stamps.is_empty() or size < @measure(@painting_with([])) { kept.stamps } else { [] }
+  if kept.stamps.is_empty() or size < draft.measure(draft.painting_with([])) {
+    kept.stamps
+  } else {
+    []
+  }
 }
 
 // Returns the painting without this stamp, if its code is no longer than `size`.
-fn Draft.try_without(self, kept: Painting, stamp: Stamp, size: Size) -> Painting? {
-  proved require @can_measure(kept)
+fn try_without(draft: Draft, kept: Painting, stamp: Stamp, size: Size) -> Painting? {
+  proved require draft.can_measure(kept)
 
   claim never panics
   claim if result is some(fewer) {
-    @can_measure(fewer)
+    draft.can_measure(fewer)
       and is_choice_of(fewer.stamps, kept.stamps)
       and fewer.stamps.size < kept.stamps.size
   } else {
     every at, other in kept.stamps {
-      other != stamp or size_with(kept.stamps.without(at), @grid, @wiring) > size
+      other != stamp or size_with(kept.stamps.without(at), draft.grid, draft.wiring) > size
     }
   }
 
   for at, other in kept.stamps {
     if other != stamp { continue }
-    fewer = kept.without(@grid, at)
-    if @measure(fewer) <= size { return fewer }
+    fewer = kept.without(draft.grid, at)
+    if draft.measure(fewer) <= size { return fewer }
   }
 
   none
