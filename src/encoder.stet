@@ -2,9 +2,13 @@
 //
 // A stamp changes which fills are needed, even outside itself, so no estimate can say whether it
 // shortens the code. Each is judged by the length of the whole code with it and without it.
+//
+// stamp_search.stet proposes stamps, and effort.stet decides how many of them to judge. This file
+// drops those that don't shorten the code, and then takes the plain list if that's no longer.
 
 import ./building { Building }
 import ./draft { Draft, is_choice_of }
+import ./effort { worth_judging }
 import ./grid { Grid }
 import ./lengths { code_length }
 import ./painting { Painting }
@@ -15,14 +19,6 @@ import ./spelling { can_spell, code_size }
 import ./stamp { Stamp }
 import ./stamp_search { propose_stamps }
 import ./wiring { max_wires, unroll }
-
-// Only as many stamps are judged as one round of trials can afford.
-const effort_per_round = F64(1 << 27)
-const min_trials = 8
-
-// A round may take this much if the code would be a quarter longer with fewer stamps. Dropping
-// those may not even save time, since the fills that take their place make every trial costlier.
-const max_effort_per_round = 4.0 * effort_per_round
 
 pub fn plan_for(building: Building) -> Plan {
   proved require building.is_sound(), building.wires.size <= max_wires
@@ -67,10 +63,10 @@ fn searched_plan(draft: Draft) -> Plan {
   claim meets(result, draft) and needs_its_stamps(result, draft.grid)
 
   proposed = propose_stamps(draft.grid)
-  judged = affordable(draft, proposed)
+  judged = worth_judging(draft, proposed)
   prove judged == proposed[..judged.size]
   prove judged.sum(stamp => stamp.target.area()) <= proposed.sum(stamp => stamp.target.area())
-  draft.plan(worthwhile(draft, judged))
+  draft.plan(drop_needless(draft, judged))
 }
 
 fn plain_plan(draft: Draft) -> Plan {
@@ -88,38 +84,8 @@ fn plain_plan(draft: Draft) -> Plan {
   }
 }
 
-// Returns as many of the first stamps as there's time to judge.
-fn affordable(draft: Draft, stamps: [Stamp]) -> [Stamp] {
-  proved require draft.can_use(stamps)
-
-  claim never panics
-  claim terminates
-  claim result.is_prefix_of(stamps)
-
-  // `generous` is the most that the larger effort allows, and `shortest` is the shortest code that
-  // has been seen since then. Each step down may cost little, while together they cost a lot.
-  var count = stamps.size, generous: Size? = none, shortest = Int.max_value()
-  while count > min_trials {
-    decreases count
-
-    painting = draft.painting_with(stamps[..count])
-    effort = painting.effort(draft.grid)
-    size = draft.measure(painting)
-    if effort <= max_effort_per_round { generous = generous else count }
-    if generous is some(most) {
-      shortest = min(shortest, size)
-      if size > shortest + shortest / 4 { return stamps[..most] }
-    }
-
-    if effort <= effort_per_round { break }
-    count = max(min_trials, count * 3 / 4)
-  }
-
-  stamps[..count]
-}
-
 // Drops stamps, starting from the last, until each one that's left shortens the code.
-fn worthwhile(draft: Draft, stamps: [Stamp]) -> List<Stamp> {
+fn drop_needless(draft: Draft, stamps: [Stamp]) -> List<Stamp> {
   proved require draft.can_use(stamps)
 
   claim never panics
@@ -133,15 +99,15 @@ fn worthwhile(draft: Draft, stamps: [Stamp]) -> List<Stamp> {
   claim result.is_empty()
     or size_with([], draft.grid, draft.wiring) > size_with(result, draft.grid, draft.wiring)
 
-  var kept = draft.painting_with(stamps), size = draft.measure(kept), is_settled = false
+  var kept = draft.painting_with(stamps), length = draft.measure(kept), is_settled = false
   while not is_settled {
     invariant draft.can_measure(kept) and is_choice_of(kept.stamps, stamps)
-    invariant size == size_with(kept.stamps, draft.grid, draft.wiring)
+    invariant length == size_with(kept.stamps, draft.grid, draft.wiring)
 
     // This is what the rounds are for.
     invariant if is_settled {
       every at in 0..kept.stamps.size {
-        size_with(kept.stamps.without(at), draft.grid, draft.wiring) > size
+        size_with(kept.stamps.without(at), draft.grid, draft.wiring) > length
       }
     }
 
@@ -156,28 +122,28 @@ fn worthwhile(draft: Draft, stamps: [Stamp]) -> List<Stamp> {
       invariant if is_settled {
         every tried, other in kept.stamps {
           stamps[..turn].has(other)
-            or size_with(kept.stamps.without(tried), draft.grid, draft.wiring) > size
+            or size_with(kept.stamps.without(tried), draft.grid, draft.wiring) > length
         }
       }
 
-      if try_without(draft, kept, stamp, size) is some(fewer) {
+      if try_without(draft, kept, stamp, length) is some(fewer) {
         kept = fewer
-        size = draft.measure(kept)
+        length = draft.measure(kept)
         is_settled = false
       }
     }
   }
 
   // Stamps can each be needed by the others, and still do no good as a whole.
-  if kept.stamps.is_empty() or size < draft.measure(draft.painting_with([])) {
+  if kept.stamps.is_empty() or length < draft.measure(draft.painting_with([])) {
     kept.stamps
   } else {
     []
   }
 }
 
-// Returns the painting without this stamp, if its code is no longer than `size`.
-fn try_without(draft: Draft, kept: Painting, stamp: Stamp, size: Size) -> Painting? {
+// Returns the painting without this stamp, if its code is no longer than `length`.
+fn try_without(draft: Draft, kept: Painting, stamp: Stamp, length: Size) -> Painting? {
   proved require draft.can_measure(kept)
 
   claim never panics
@@ -187,14 +153,14 @@ fn try_without(draft: Draft, kept: Painting, stamp: Stamp, size: Size) -> Painti
       and fewer.stamps.size < kept.stamps.size
   } else {
     every at, other in kept.stamps {
-      other != stamp or size_with(kept.stamps.without(at), draft.grid, draft.wiring) > size
+      other != stamp or size_with(kept.stamps.without(at), draft.grid, draft.wiring) > length
     }
   }
 
   for at, other in kept.stamps {
     if other != stamp { continue }
     fewer = kept.without(draft.grid, at)
-    if draft.measure(fewer) <= size { return fewer }
+    if draft.measure(fewer) <= length { return fewer }
   }
 
   none

@@ -2,9 +2,7 @@
 // repaints only the bands that it touches.
 
 import ./band_fills { are_right_in_rows, can_paint, fills_around, find_band_fills, rows_join }
-import ./bands {
-  are_bands_of, bands_of, is_band, most_uncut, top_of, touches, touching, touching_without,
-}
+import ./bands { are_bands_of, bands_of, is_band, top_of, touches, touching, touching_without }
 import ./geometry { Rect }
 import ./grid { Grid }
 import ./lengths { MeasuredFills, joined, joined_length, max_joined_length }
@@ -12,16 +10,11 @@ import ./plan { Fill }
 import ./spelling { fills_text }
 import ./stamp { Stamp }
 
-// A trial's effort is counted in cells painted. Each fill that it finds takes about as long as this
-// many, and so does each stamp whose length it adds up.
-const effort_per_fill = 128.0
-const effort_per_stamp = 3.0
-
 // Each band has a layer of fills. A trial shares the layers that it doesn't change.
 pub type Painting {
   pub readonly stamps: List<Stamp>,
-  bands: List<Rect>,
-  layers: List<Frozen<MeasuredFills>>,
+  pub readonly bands: List<Rect>,
+  pub readonly layers: List<Frozen<MeasuredFills>>,
 }
 
 pub spec fn Painting.is_of(self, grid: Grid) -> Bool {
@@ -140,20 +133,4 @@ proof fn layers_join(painting: Painting, grid: Grid, count: Int) {
     upper = joined(painting.layers[..last])
     rows_join(upper, painting.layers[last].fills, grid, stamps, bands[last].y, bands[last].bottom())
   }
-}
-
-// Returns about how long it takes to try the painting without each of its stamps in turn.
-pub fn Painting.effort(self, grid: Grid) -> F64 {
-  proved require @is_of(grid)
-
-  var repainting = 0.0, whole = 0.0
-  for at, band in @bands {
-    effort = F64(band.area()) + effort_per_fill * F64(@layers[at].fills.size)
-    repainting += F64(@stamps.count(stamp => touches(band, stamp))) * effort
-    whole += effort
-  }
-
-  // If most of the stamps are dropped, each of the rest is tried on the whole grid.
-  if @bands.size > 1 { repainting += F64(most_uncut(grid.extent)) * whole }
-  repainting + effort_per_stamp * F64(@stamps.size) * F64(@stamps.size)
 }
