@@ -1,4 +1,7 @@
 // Turns a building into a short code for chat, and safely expands the codes that friends paste.
+//
+// The types that a game uses come first, and then the calls, each with what's proved of it. Their
+// helpers follow, and the terms that only claims use are last.
 
 import ./src/budget
 import ./src/building { Building, PartCount, is_parts_list, parts_list }
@@ -17,6 +20,10 @@ import ./src/spelling { code_size }
 import ./src/wiring { max_wires, unroll }
 import ./src/words
 
+// The claims spell out their numbers, such as 64 and 16, and don't use the code's constants. That's
+// deliberate, so that a slip in a constant breaks a proof, and doesn't change the promise too.
+
+// The shortest limit on a message that splitting accepts.
 const lowest_limit = 64
 
 // Browsing may do this many times the work that decoding one code may.
@@ -30,35 +37,12 @@ pub data Limits {
   max_work: Int,
 }
 
-spec fn work_of(pasted: [u8], plan: Plan) -> Int {
-  cells = plan.extent.width * plan.extent.height
-  filled = plan.fills.sum(fill => fill.rect.width * fill.rect.height)
-  stamped = plan.stamps.sum(stamp => stamp.target.width * stamp.target.height)
-  wires = plan.wiring.sum(link => if link is :repeat(run) { run.count } else { 1 })
-  pasted.size + cells + filled + stamped + wires
-}
-
-spec fn Limits.allow(self, pasted: [u8], plan: Plan) -> Bool {
-  plan.extent.width * plan.extent.height <= @max_cells and work_of(pasted, plan) <= @max_work
-}
-
-// The work of decoding an entry, or 0 if no grid would be built for it.
-spec fn Limits.work_on(self, entry: Entry) -> Int {
-  if entry is :code(code) and format.read(code) returns plan and @allow(code, plan) {
-    work_of(code, plan)
-  } else {
-    0
-  }
-}
-
-spec fn Limits.crowd_out(self, entry: Entry, entries: [Entry]) -> Bool {
-  budget.total_up_to(entries.map(other => @work_on(other)), @work_on(entry)) > 16 * @max_work
-}
-
-spec fn Limits.have_room_for(self, building: Building, code: [u8]) -> Bool {
-  cells = building.cells.size
-  cells <= @max_cells and 11 * cells + building.wires.size + code.size <= @max_work
-}
+// Why a building can't be encoded.
+pub type Flaw =
+  // There aren't width * height cells.
+  | wrong_cell_count
+  // The wire at this position in the list doesn't have a part at both ends.
+  | loose_wire(Int)
 
 pub data Decoded {
   building: Building,
@@ -89,27 +73,7 @@ pub type Contents =
   // The entry is an unfinished or spoiled set.
   | no_code
 
-// Whether these are the contents that I'd get by picking the entry.
-spec fn is_right_for(contents: Contents, entry: Entry, limits: Limits) -> Bool {
-  :code(code) = entry else return contents == :no_code
-  match contents {
-    :summary(summary) => decode(code, limits) returns picked
-      and summary.width == picked.building.width
-      and summary.height == picked.building.height
-      and summary.wire_count == picked.building.wires.size
-      and summary.parts == picked.parts
-    :refused(refusal) => decode(code, limits) fails why and why == refusal
-    :no_code => false
-  }
-}
-
 pub data BrowsedEntry { entry: Entry, contents: Contents }
-
-spec fn work_behind(entries: [BrowsedEntry], limits: Limits) -> Int {
-  entries.sum(listed => {
-    if listed.contents == :refused(:too_much_work) { 0 } else { limits.work_on(listed.entry) }
-  })
-}
 
 pub data Browsed {
   // These are the entries that gathering gives, in the same order.
@@ -117,13 +81,6 @@ pub data Browsed {
   // How many words began like a code, but failed their checks.
   damaged_words: Int,
 }
-
-// Why a building can't be encoded.
-pub type Flaw =
-  // There aren't width * height cells.
-  | wrong_cell_count
-  // The wire at this position in the list doesn't have a part at both ends.
-  | loose_wire(Int)
 
 // Returns a building's code, which has only ASCII letters and digits.
 export fn encode(building: Building) -> Text fails Flaw {
@@ -309,25 +266,29 @@ export fn browse(pasted: [u8], limits: Limits) -> Browsed fails Refusal {
   // ones that cost no more are over the budget together.
   claim if succeeds {
     every listed in result.entries {
-      is_right_for(listed.contents, listed.entry, limits)
+      agrees_with_decoding(listed.contents, listed.entry, limits)
         or (listed.contents == :refused(:too_much_work)
-          and limits.crowd_out(listed.entry, gather(pasted, limits.max_work).entries))
+          and is_beyond_budget(listed.entry, gather(pasted, limits.max_work).entries, limits))
     }
   }
 
   // However many codes a chat has, those that were looked into take no more than the budget.
-  claim if succeeds { work_behind(result.entries, limits) <= 16 * limits.max_work }
+  claim if succeeds { budget_spent(result.entries, limits) <= 16 * limits.max_work }
 
   gathered = gather(pasted, limits.max_work)
   costs = gathered.entries.map(entry => cost_of(entry, limits))
+  prove costs == gathered.entries.map(entry => share_of_budget(entry, limits))
   chosen = budget.choose(costs, budget_factor * i128(limits.max_work))
 
   var listed = List<BrowsedEntry>()
   for at, entry in gathered.entries {
-    invariant work_behind(listed, limits) <= budget.total_chosen(costs, chosen[..at])
+    invariant budget_spent(listed, limits) <= budget.total_chosen(costs, chosen[..at])
 
     contents = if chosen[at] { look_into(entry, limits) } else { :refused(:too_much_work) }
-    listed.push(BrowsedEntry { entry, contents })
+    next = BrowsedEntry { entry, contents }
+    proof budget.total_chosen_grows(costs, chosen, at)
+    proof spending_grows(listed, next, limits)
+    listed.push(next)
   }
 
   Browsed { entries: listed, damaged_words: gathered.damaged_words }
@@ -347,7 +308,7 @@ fn admit(pasted: [u8], limits: Limits) -> Plan fails Refusal {
 
 // Returns the work of decoding an entry, or 0 if that would build nothing.
 fn cost_of(entry: Entry, limits: Limits) -> Int {
-  claim result == limits.work_on(entry) and result >= 0
+  claim result == share_of_budget(entry, limits) and result >= 0
 
   :code(code) = entry else return 0
   plan = admit(code, limits) catch _ { return 0 }
@@ -355,7 +316,7 @@ fn cost_of(entry: Entry, limits: Limits) -> Int {
 }
 
 fn look_into(entry: Entry, limits: Limits) -> Contents {
-  claim is_right_for(result, entry, limits)
+  claim agrees_with_decoding(result, entry, limits)
 
   :code(code) = entry else return :no_code
   Decoded { building, parts } = decode(code, limits) catch refusal { return :refused(refusal) }
@@ -365,4 +326,72 @@ fn look_into(entry: Entry, limits: Limits) -> Contents {
     wire_count: building.wires.size,
     parts,
   })
+}
+
+// The rest of this file defines the terms that the claims use. None of it is built.
+
+// The work of decoding a paste whose code holds this plan, as `Limits.max_work` describes it.
+spec fn work_to_decode(pasted: [u8], plan: Plan) -> Int {
+  cells = plan.extent.width * plan.extent.height
+  filled = plan.fills.sum(fill => fill.rect.width * fill.rect.height)
+  stamped = plan.stamps.sum(stamp => stamp.target.width * stamp.target.height)
+  wires = plan.wiring.sum(link => if link is :repeat(run) { run.count } else { 1 })
+  pasted.size + cells + filled + stamped + wires
+}
+
+spec fn Limits.allow(self, pasted: [u8], plan: Plan) -> Bool {
+  plan.extent.width * plan.extent.height <= @max_cells and work_to_decode(pasted, plan) <= @max_work
+}
+
+// Whether the limits are as high as README.md says that this building's code may need.
+spec fn Limits.have_room_for(self, building: Building, code: [u8]) -> Bool {
+  cells = building.cells.size
+  cells <= @max_cells and 11 * cells + building.wires.size + code.size <= @max_work
+}
+
+// Whether these are the contents that I'd get by picking the entry.
+spec fn agrees_with_decoding(contents: Contents, entry: Entry, limits: Limits) -> Bool {
+  :code(code) = entry else return contents == :no_code
+  match contents {
+    :summary(summary) => decode(code, limits) returns picked
+      and summary.width == picked.building.width
+      and summary.height == picked.building.height
+      and summary.wire_count == picked.building.wires.size
+      and summary.parts == picked.parts
+    :refused(refusal) => decode(code, limits) fails why and why == refusal
+    :no_code => false
+  }
+}
+
+// What browsing pays to look into an entry. It's the work of decoding, or 0 if that builds no grid.
+spec fn share_of_budget(entry: Entry, limits: Limits) -> Int {
+  opaque
+
+  if entry is :code(code) and format.read(code) returns plan and limits.allow(code, plan) {
+    work_to_decode(code, plan)
+  } else {
+    0
+  }
+}
+
+// Whether this entry and all the others that cost no more are over the budget together.
+spec fn is_beyond_budget(entry: Entry, entries: [Entry], limits: Limits) -> Bool {
+  shares = entries.map(other => share_of_budget(other, limits))
+  budget.total_up_to(shares, share_of_budget(entry, limits)) > 16 * limits.max_work
+}
+
+// The shares of all the entries but those that were listed as too much work.
+spec fn budget_spent(entries: [BrowsedEntry], limits: Limits) -> Int {
+  entries.sum(listed => {
+    is_passed_over = listed.contents == :refused(:too_much_work)
+    if is_passed_over { 0 } else { share_of_budget(listed.entry, limits) }
+  })
+}
+
+proof fn spending_grows(listed: [BrowsedEntry], next: BrowsedEntry, limits: Limits) {
+  spec is_passed_over = next.contents == :refused(:too_much_work)
+
+  claim budget_spent(listed + [next], limits)
+    == budget_spent(listed, limits)
+      + if is_passed_over { 0 } else { share_of_budget(next.entry, limits) }
 }

@@ -5,6 +5,13 @@ pub spec fn total_chosen(costs: [Int], chosen: [Bool]) -> Int {
     .sum(job => if chosen.get(job) == true { costs.get(job) else 0 } else { 0 })
 }
 
+pub proof fn total_chosen_grows(costs: [Int], chosen: [Bool], job: Int) {
+  require 0 <= job < chosen.size, chosen.size == costs.size
+
+  claim total_chosen(costs, chosen[..job + 1])
+    == total_chosen(costs, chosen[..job]) + if chosen[job] { costs[job] } else { 0 }
+}
+
 // The cost of all the jobs that each cost no more than `most`.
 pub spec fn total_up_to(costs: [Int], most: Int) -> Int {
   costs.sum(cost => if cost <= most { cost } else { 0 })

@@ -1,7 +1,7 @@
 // A building's cells as tiles, which is the form that the encoder searches.
 
 import ./building { Building, Part }
-import ./geometry { Extent, Rect, Side, max_side }
+import ./geometry { Extent, Rect, max_side }
 import ./palette { Palette, PartKey, Tile, empty, key_of, part_of }
 import ./stamp { Images, Stamp }
 
