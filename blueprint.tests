@@ -1,19 +1,16 @@
 import ./src/building { Part, Wire }
 import ./src/envelope
 import ./src/numerals { zigzag }
-import ./src/pieces { Piece, SetId }
-import /tests/forge { forge }
-import /tests/samples { barracks }
+import /tests/forge { checked, forged_code, forged_piece }
+import /tests/samples { barracks, roomy }
 import /tests/sketch { sketch, wire }
 import /tests/towns { town }
-
-const roomy = Limits { max_cells: 1 << 16, max_work: 1 << 20 }
 
 // A grid of this size that's painted all over with belts, again and again.
 fn repainted(width: Int, height: Int, coats: Int) -> List<u8> {
   var numbers: List<Int> = [width, height, 1, 4, coats]
   for coat in 0..coats { numbers.extend([4, width - coat, height, 1]) }
-  forge(numbers + [0, 0])
+  forged_code(numbers + [0, 0])
 }
 
 test "decoding gives the grid and its parts list" {
@@ -47,7 +44,7 @@ test "a code that paints a small grid over and over is refused" {
 test "a code that stamps a small grid over and over is refused" {
   var numbers: List<Int> = [256, 256, 0, 0, 100]
   for _ in 0..100 { numbers.extend([0, 256, 256, 0, 0]) }
-  expect decode(forge(numbers + [0]), roomy) fails :too_much_work
+  expect decode(forged_code(numbers + [0]), roomy) fails :too_much_work
 }
 
 test "a paste that's longer than the work limit isn't even read" {
@@ -116,15 +113,15 @@ test "a building with a loose wire isn't encoded" {
 test "a code with a loose wire is malformed" {
   // There are three cells in a row, and the first two have parts.
   start = [3, 1, 1, 4, 2, 1, 1, 0]
-  expect decode(forge(start + [1, 1, 2]), roomy).building.wires == [wire(0, 0, 1, 0)]
+  expect decode(forged_code(start + [1, 1, 2]), roomy).building.wires == [wire(0, 0, 1, 0)]
 
   span = each(-1, 2, 3, 1 << 39)
-  expect decode(forge(start + [1, 1, zigzag(span)]), roomy) fails :malformed
+  expect decode(forged_code(start + [1, 1, zigzag(span)]), roomy) fails :malformed
 }
 
 // One part that's wired to itself, and then a repeat.
 fn tangle(distance: Int, count: Int) -> List<u8> {
-  forge([1, 1, 1, 4, 1, 1, 0] + [2, 1, 0, 0, distance, count])
+  forged_code([1, 1, 1, 4, 1, 1, 0] + [2, 1, 0, 0, distance, count])
 }
 
 test "repeated wires count as work" {
@@ -192,11 +189,10 @@ test "a code that's cut short is refused even if its checksum happens to fit" (s
 }
 
 test "a piece is refused as a piece, and only if it's intact" {
-  set = SetId { fingerprint: pieces.fingerprint("BP1"), count: 2 }
-  piece = pieces.write(Piece { set, number: 1, text: "BP".bytes })
+  piece = forged_piece("BP1", 2, 1, "BP")
   expect decode(piece, roomy) fails :only_a_piece
   expect decode(concat([" ", piece, "\n"]), roomy) fails :only_a_piece
   expect decode(piece[..piece.size - 1], roomy) fails :damaged
   expect decode(piece, Limits { ..roomy, max_work: piece.size - 1 }) fails :too_much_work
-  expect decode(concat(["BP0", envelope.checksum("BP0")]), roomy) fails :unknown_version
+  expect decode(checked("BP0"), roomy) fails :unknown_version
 }

@@ -1,4 +1,4 @@
-import /tests/forge { forge }
+import /tests/forge { forged_code }
 
 test "a palette, each shape of fill, a mirror and wires, worked by hand" {
   plan = Plan {
@@ -23,19 +23,19 @@ test "a palette, each shape of fill, a mirror and wires, worked by hand" {
   }
 
   fills: List<Int> = [5] + [5, 5, 4, 2] + [1] + [19, 3, 0] + [4, 2, 1] + [46, 0]
-  code = forge([5, 4] + [2, 5, 2] + fills + [1, 25, 2, 3, 5, 1] + [2, 15, 11, 0, 1, 1])
+  code = forged_code([5, 4] + [2, 5, 2] + fills + [1, 25, 2, 3, 5, 1] + [2, 15, 11, 0, 1, 1])
   expect write(plan) == code
   expect read(code) == plan
 }
 
 test "the largest kind fits in a palette, and a larger one is malformed" {
-  expect read(forge([1, 1, 1, (4 << 32) - 1, 0, 0, 0])).palette.parts
+  expect read(forged_code([1, 1, 1, (4 << 32) - 1, 0, 0, 0])).palette.parts
     == [Part { kind: 0xffff_ffff, facing: :west }]
-  expect read(forge([1, 1, 1, 4 << 32, 0, 0, 0])) fails :malformed
+  expect read(forged_code([1, 1, 1, 4 << 32, 0, 0, 0])) fails :malformed
 }
 
 // Reads a code for a 2 by 2 grid with one kind of part, and this fill.
-fn read_with_fill(numbers: [Int]) -> Plan { read(forge([2, 2, 1, 0, 1] + numbers + [0, 0])) }
+fn read_with_fill(numbers: [Int]) -> Plan { read(forged_code([2, 2, 1, 0, 1] + numbers + [0, 0])) }
 
 test "a fill has to stay inside the grid and the palette" {
   expect read_with_fill([4, 2, 2, 1]).fills.size == 1
@@ -48,7 +48,7 @@ test "a fill has to stay inside the grid and the palette" {
 }
 
 // Reads a code for an empty 4 by 2 grid with this stamp.
-fn read_with_stamp(numbers: [Int]) -> Plan { read(forge([4, 2, 0, 0, 1] + numbers + [0])) }
+fn read_with_stamp(numbers: [Int]) -> Plan { read(forged_code([4, 2, 0, 0, 1] + numbers + [0])) }
 
 test "a stamp's target and source have to be inside the grid" {
   expect read_with_stamp([6, 2, 2, zigzag(-2), 0]).stamps.size == 1
@@ -59,8 +59,8 @@ test "a stamp's target and source have to be inside the grid" {
 }
 
 test "a body has to hold just what its counts say" {
-  expect read(forge([2, 2, 0, 0, 0, 0])).fills.is_empty()
-  expect read(forge([2, 2, 0, 1 << 40])) fails :malformed
-  expect read(forge([2, 2, 0, 0, 0, 0, 0])) fails :malformed
-  expect read(forge([65_536, 1, 0, 0, 0, 0])) fails :malformed
+  expect read(forged_code([2, 2, 0, 0, 0, 0])).fills.is_empty()
+  expect read(forged_code([2, 2, 0, 1 << 40])) fails :malformed
+  expect read(forged_code([2, 2, 0, 0, 0, 0, 0])) fails :malformed
+  expect read(forged_code([65_536, 1, 0, 0, 0, 0])) fails :malformed
 }

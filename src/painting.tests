@@ -1,13 +1,7 @@
 import ./bands { few_stamps }
-import ./building { Building, Part }
 import ./lengths { fills_length }
 import ./numerals { length_of }
-
-// A slab, where any cell below the first row repeats the one above it.
-fn slab(width: Int, height: Int) -> Grid {
-  cells = List<Part?>.filled(width * height, Part { kind: 0, facing: :north })
-  Grid.of(Building { width: u16(width), height: u16(height), cells })
-}
+import /tests/sketch { slab }
 
 fn specks(count: Int) -> List<Stamp> {
   List.filled_by(count, at => {

@@ -1,4 +1,5 @@
-import ./envelope { checksum, seal }
+import ./envelope { seal }
+import /tests/forge { checked }
 
 // The checksum here was worked out with zlib.
 const sample = "BP1hello42aIgjyi"
@@ -35,5 +36,5 @@ test "a code that's cut short, loses a character or has two swapped is damaged" 
 
 test "other text and other versions are told apart from damage" {
   expect open(each("", "B", "see you at 8")) fails :not_a_code
-  expect open(concat(["BP2hello".bytes, checksum("BP2hello")])) fails :unknown_version
+  expect open(checked("BP2hello")) fails :unknown_version
 }

@@ -1,8 +1,8 @@
+import /tests/forge { checked }
+
 // This was worked out with Python's hashlib and zlib.
 const sample = "BP0PIHajgWVpKobbaaaacaaaaallo4EatRXd"
 const set = SetId { fingerprint: fingerprint("BP1hello42aIgjyi"), count: 53 }
-
-fn checked(text: Str) -> List<u8> { concat([text.bytes, envelope.checksum(text)]) }
 
 test "a piece, worked by hand" {
   piece = Piece { set, number: 2, text: "llo4".bytes }

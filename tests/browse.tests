@@ -4,11 +4,9 @@ import /blueprint {
 }
 import /src/building { PartCount }
 import /src/entries { Gap, Unfinished }
-import ./forge { forge }
-import ./samples { barracks, checked, factory_code }
+import ./forge { checked, forged_code }
+import ./samples { barracks, factory_code, roomy }
 import ./towns { town }
-
-const roomy = Limits { max_cells: 1 << 16, max_work: 1 << 20 }
 
 const unknown = "BP9bbqYcEGk"
 const loose_wire = "BP1cbbabbabbcdDKFob"
@@ -41,7 +39,7 @@ fn contents_of(words: [Text], limits: Limits = roomy) -> List<Contents> {
 
 // A row of this many parts of one kind. Its work is twice that, plus its length.
 fn row(width: Int, kind: Int) -> Text {
-  forge([width, 1, 1, 4 * kind, 1, 2, width, 1, 0, 0]).utf8_lossy()
+  forged_code([width, 1, 1, 4 * kind, 1, 2, width, 1, 0, 0]).utf8_lossy()
 }
 
 test "a code among talk has its size, wires and parts" {
@@ -146,7 +144,8 @@ test "codes that are over a limit use none of the budget" {
 }
 
 test "codes with a repeat of wires that reaches back too far use their share of the budget" {
-  codes = List.filled_by(17, key => forge([1, 1, 1, key, 1, 1, 0, 1, 0, 1, 1_000_000]).utf8_lossy())
+  codes =
+    List.filled_by(17, key => forged_code([1, 1, 1, key, 1, 1, 0, 1, 0, 1, 1_000_000]).utf8_lossy())
   expect codes[0] == "BP1bbbabbabab19230OUommUf" and codes[16] == "BP1bbbqbbabab19230OqVSxjc"
   for code in codes { expect decode(code, roomy) fails :malformed }
   expect contents_of(codes)

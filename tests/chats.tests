@@ -1,13 +1,14 @@
-// Random chats, against a slow model of gathering that's written from the ticket. The model parses
-// nothing: it's told what each word was when it was posted.
+// Random chats, against a slow model of gathering. The model parses nothing: it's told what each
+// word was when it was posted.
 
 import random
-import /blueprint { Gathered, Limits, decode, encode, gather, split }
+import /blueprint { Gathered, decode, encode, gather, split }
 import /src/entries { Entry, Gap, Unfinished }
-import ./samples { barracks, checked }
+import ./forge { checked, tampered_piece }
+import ./samples { barracks, roomy }
 import ./towns { town }
 
-const max_work = 1 << 20
+const max_work = roomy.max_work
 const talk = ["", "hello", "BPM", "120", "BP", "aBP1", "bp1"]
 const separators = [" ", "\n", "`", ". ", "\u{a0}", "_", "\0", "\r\n[20:15] "]
 
@@ -48,11 +49,6 @@ fn model_entries(posts: [Post]) -> List<Entry> {
   entries
 }
 
-// Changes a character that a piece carries, and mends the piece's check.
-fn forge(piece: Str) -> Text {
-  checked(piece[..26] + (if piece[26] == 'x' { "y" } else { "x" }) + piece[27..piece.size - 6])
-}
-
 fn mangle(message: Str, edit rng: random.Rng) -> Text {
   at = 3 + rng.below(message.size - 3)
   match rng.below(3) {
@@ -81,7 +77,7 @@ test "gathering agrees with the model" (seed: u64) {
       damaged_words += 1
     } else {
       is_forged = roll == 6 and messages.size > 1
-      chat.add(if is_forged { forge(messages[at]) } else { messages[at] })
+      chat.add(if is_forged { tampered_piece(messages[at]) } else { messages[at] })
       posts.push(Post { code: codes[which], count: messages.size, number: at + 1, is_forged })
     }
 
@@ -98,7 +94,7 @@ test "a town that's split and shuffled among any bytes is restored" (seed: u64, 
   rng.shuffle(edit messages)
   chat = messages.flat_map(message => concat([noise, " ", message, "\n"]))
   expect gather(chat, chat.size).entries.has(:code(code))
-  expect decode(code, Limits { max_cells: 1 << 16, max_work }).building == town(seed)
+  expect decode(code, roomy).building == town(seed)
 }
 
 test "no slip of the hand in a piece gives any code but mine" {

@@ -2,11 +2,10 @@ import random
 import /blueprint { Gathered, Limits, decode, encode, gather, split }
 import /src/entries { Entry, Gap, Unfinished }
 import /src/numerals { max_six_letters }
-import /src/pieces { Piece, SetId }
-import ./samples { barracks, checked, factory, factory_code }
+import ./forge { checked, forged_piece }
+import ./samples { barracks, factory, factory_code, roomy }
 
-const max_work = 1 << 20
-const roomy = Limits { max_cells: 1 << 16, max_work }
+const max_work = roomy.max_work
 
 fn chat_of(messages: [Text]) -> Text { messages.map(message => "[20:15] {message}\n").join("") }
 
@@ -14,12 +13,6 @@ fn entries_in(messages: [Text]) -> List<Entry> { gather(chat_of(messages), max_w
 
 fn lacking(count: Int, gaps: [(Int, Int)]) -> Entry {
   :unfinished(Unfinished { count, missing: gaps.map(((first, last)) => Gap { first, last }) })
-}
-
-// A piece with a right check, which claims a place in a set of this code.
-fn forged(code: Str, count: Int, number: Int, text: Str) -> Text {
-  set = SetId { fingerprint: pieces.fingerprint(code), count }
-  pieces.write(Piece { set, number, text: text.bytes }).utf8_lossy()
 }
 
 test "codes are found among talk, each once, and damaged words are counted" {
@@ -101,7 +94,7 @@ test "a code that comes both whole and in pieces is listed at the earlier place"
 test "a forged piece spoils its set, beside the real one or in its place" {
   code = factory_code()
   sent = split(code, 1000)
-  forgery = forged(code, 5, 2, "x".repeat(831))
+  forgery = forged_piece(code, 5, 2, "x".repeat(831))
   expect entries_in(sent + [forgery]) == [:spoiled]
   expect entries_in([forgery] + sent) == [:spoiled]
   expect entries_in([sent[0], forgery] + sent[2..]) == [:spoiled]
@@ -116,16 +109,17 @@ test "pieces of codes with the same checksum never make a third code" {
   expect mine.last_bytes(6) == theirs.last_bytes(6)
   expect entries_in([split(mine, 66)[0], split(theirs, 66)[1]])
     == [lacking(2, [(2, 2)]), lacking(2, [(1, 1)])]
-  expect entries_in([split(mine, 66)[0], forged(mine, 2, 2, theirs[34..])]) == [:spoiled]
+  expect entries_in([split(mine, 66)[0], forged_piece(mine, 2, 2, theirs[34..])]) == [:spoiled]
 }
 
 test "a set that spells anything but an intact code is spoiled" {
   text = each("hello", barracks[..107] + "h", split(barracks, 107)[0], checked("BPM120"))
-  expect entries_in([forged(text, 2, 1, text[..3]), forged(text, 2, 2, text[3..])]) == [:spoiled]
+  expect entries_in([forged_piece(text, 2, 1, text[..3]), forged_piece(text, 2, 2, text[3..])])
+    == [:spoiled]
 }
 
 test "a piece that claims the largest set has one missing range" {
   most = max_six_letters
-  expect entries_in([forged(barracks, most, 1, "BP")]) == [lacking(most, [(2, most)])]
-  expect entries_in([forged(barracks, most, most, "BP")]) == [lacking(most, [(1, most - 1)])]
+  expect entries_in([forged_piece(barracks, most, 1, "BP")]) == [lacking(most, [(2, most)])]
+  expect entries_in([forged_piece(barracks, most, most, "BP")]) == [lacking(most, [(1, most - 1)])]
 }

@@ -4,7 +4,7 @@
 import random
 import /blueprint { Limits, decode, encode }
 import /src/building { Building, Facing, Part, Wire }
-import ./forge { forge }
+import ./forge { forged_code }
 import ./sketch { wire }
 import ./towns { town }
 
@@ -172,10 +172,10 @@ test "a tampered code with a good checksum is expanded or refused as FORMAT.md s
     }
 
     expected = model_decode(numbers) catch _ {
-      expect decode(forge(numbers), no_limits) fails :malformed
+      expect decode(forged_code(numbers), no_limits) fails :malformed
       continue
     }
 
-    expect decode(forge(numbers), no_limits).building == expected
+    expect decode(forged_code(numbers), no_limits).building == expected
   }
 }

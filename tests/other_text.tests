@@ -1,9 +1,8 @@
 // Pastes that have more than a code in them.
 
 import /blueprint { Limits, decode, gather, split }
-import ./samples { barracks, checked }
-
-const roomy = Limits { max_cells: 1 << 16, max_work: 1 << 20 }
+import ./forge { checked }
+import ./samples { barracks, roomy }
 
 test "a good code isn't blamed for the text around it" {
   pasted = each(
@@ -29,7 +28,7 @@ test "other text is refused as that, even if the whole paste passes its check" {
   expect split(pasted, 2000) fails :other_text
 }
 
-test "a paste with no intact word is still damaged, or not a code" {
+test "a paste with no intact word is damaged, or not a code" {
   pasted = each("{barracks}x", "{barracks[..107]}.", "{barracks[..50]} {barracks[50..]}")
   expect decode(pasted, roomy) fails :damaged
   expect split(pasted, 2000) fails :damaged

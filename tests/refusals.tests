@@ -2,7 +2,8 @@
 
 import /blueprint { Gathered, decode, gather, split }
 import /src/refusal { Refusal }
-import ./samples { checked, roomy }
+import ./forge { checked }
+import ./samples { roomy }
 
 // Returns why decoding refuses a paste, and why splitting does.
 fn refusals(pasted: Str) -> (Refusal?, Refusal?) {

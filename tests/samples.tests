@@ -2,7 +2,6 @@
 
 import /blueprint { Limits, encode }
 import /src/building { Building, Part }
-import /src/envelope
 
 // These are the limits in README.md's example.
 pub const roomy = Limits { max_cells: 1 << 16, max_work: 1 << 20 }
@@ -19,6 +18,3 @@ pub fn factory() -> Building {
 }
 
 pub fn factory_code() -> Text { encode(factory()) }
-
-// Any text, with a right check after it.
-pub fn checked(text: Str) -> Text { text + envelope.checksum(text).utf8_lossy() }

@@ -1,6 +1,7 @@
 // Buildings drawn as text, for the other tests.
 
 import /src/building { Building, Facing, Part, Point, Wire }
+import /src/grid { Grid }
 
 // "." is empty, and "^", ">", "v" and "<" are a belt that faces that way. Any other character is a
 // part whose kind is its ASCII code, and which faces north.
@@ -16,6 +17,12 @@ pub fn sketch(rows: [Str]) -> Building {
     height: u16(rows.size),
     cells: rows.flat_map(row => row.bytes.map(byte => symbol(byte))),
   }
+}
+
+// A grid that's all wall, so any cell below the first row repeats the one above it.
+pub fn slab(width: Int, height: Int) -> Grid {
+  row = "#".repeat(width)
+  Grid.of(sketch(List.filled(height, row[..])))
 }
 
 pub fn wire(from_x: Int, from_y: Int, to_x: Int, to_y: Int) -> Wire {

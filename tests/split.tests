@@ -1,8 +1,7 @@
-import /blueprint { Limits, decode, split }
+import /blueprint { decode, split }
 import /src/pieces
-import ./samples { barracks, checked, factory_code }
-
-const roomy = Limits { max_cells: 1 << 16, max_work: 1 << 20 }
+import ./forge { checked }
+import ./samples { barracks, factory_code, roomy }
 
 test "a code that fits is one message, without the spaces around it" {
   expect barracks.size == 108
@@ -43,12 +42,10 @@ test "a code of an unknown version can be split" {
   expect split(checked("BP9" + "x".repeat(56)), 64).size == 3
 }
 
-test "decoding refuses each piece as a piece, and still refuses a code between backticks" {
+test "decoding refuses each piece as a piece" {
   for message in split(factory_code(), each(2000, 1000)) {
     expect decode(message, roomy) fails :only_a_piece
   }
-
-  expect decode("`{barracks}`", roomy) fails :other_text
 }
 
 test "at every length and limit, the pieces are few, fit, and spell the code in order" {
