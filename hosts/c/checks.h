@@ -1,4 +1,6 @@
-// What the C tests share: a check that ends the run, a hash, and an allocator that counts.
+// What the C tests share: checks that end the run, a hash, and an allocator that counts.
+
+#pragma once
 
 #include "blueprint.h"
 
@@ -17,6 +19,24 @@
 static inline uint32_t scramble(uint32_t a, uint32_t b) {
   uint64_t bits = ((uint64_t)a << 32 | b) * 0x9e3779b97f4a7c15;
   return (bits ^ bits >> 29) * 0xbf58476d1ce4e5b9 >> 32;
+}
+
+static inline blueprint_Bytes bytes_of(blueprint_Text text) {
+  return (blueprint_Bytes){(const uint8_t *)text.data, text.size};
+}
+
+static inline void check_same(const blueprint_Building *a, const blueprint_Building *b) {
+  CHECK(a->width == b->width && a->height == b->height);
+  CHECK(a->cells.size == b->cells.size && a->wires.size == b->wires.size);
+  for (size_t i = 0; i < a->cells.size; i++) {
+    blueprint_PartOrNone x = a->cells.data[i], y = b->cells.data[i];
+    CHECK(x.is_some == y.is_some);
+    CHECK(!x.is_some || (x.value.kind == y.value.kind && x.value.facing == y.value.facing));
+  }
+
+  for (size_t i = 0; i < a->wires.size; i++) {
+    CHECK(memcmp(&a->wires.data[i], &b->wires.data[i], sizeof(blueprint_Wire)) == 0);
+  }
 }
 
 // How many bytes the library holds, and the most that it has held.

@@ -1,6 +1,7 @@
 // Tests the library through its C header, as the game would call it.
 
 #include "checks.h"
+#include "grids.h"
 
 #include <pthread.h>
 #include <signal.h>
@@ -14,10 +15,6 @@ static blueprint_PartOrNone part(uint32_t kind, blueprint_Facing facing) {
   return (blueprint_PartOrNone){.is_some = true, .value = {.kind = kind, .facing = facing}};
 }
 
-static blueprint_Bytes bytes_of(blueprint_Text text) {
-  return (blueprint_Bytes){(const uint8_t *)text.data, text.size};
-}
-
 static blueprint_Bytes literal(const char *text) {
   return (blueprint_Bytes){(const uint8_t *)text, strlen(text)};
 }
@@ -26,20 +23,6 @@ static blueprint_Refusal refusal(blueprint_Bytes pasted, blueprint_Limits limits
   blueprint_DecodedOrRefusal decoded = blueprint_decode(pasted, &limits);
   CHECK(decoded.kind == blueprint_DecodedOrRefusal_failed);
   return decoded.failed;
-}
-
-static void check_same(const blueprint_Building *a, const blueprint_Building *b) {
-  CHECK(a->width == b->width && a->height == b->height);
-  CHECK(a->cells.size == b->cells.size && a->wires.size == b->wires.size);
-  for (size_t i = 0; i < a->cells.size; i++) {
-    blueprint_PartOrNone x = a->cells.data[i], y = b->cells.data[i];
-    CHECK(x.is_some == y.is_some);
-    CHECK(!x.is_some || (x.value.kind == y.value.kind && x.value.facing == y.value.facing));
-  }
-
-  for (size_t i = 0; i < a->wires.size; i++) {
-    CHECK(memcmp(&a->wires.data[i], &b->wires.data[i], sizeof(blueprint_Wire)) == 0);
-  }
 }
 
 // Returns the building's code, having checked that it decodes to the same building.
@@ -286,24 +269,20 @@ static void test_game_survives_lack_of_memory(void) {
   blueprint_drop_Text(&code);
 }
 
+// Its settings are the number of designs.
+static uint32_t town(Cell at) {
+  const int *designs = at.settings;
+  uint32_t roll = scramble(scramble(at.x / 8, at.y / 8) % *designs, at.y % 8 * 8 + at.x % 8) % 40;
+  return at.x % 8 == 0 || at.y % 8 == 0 ? 0 : roll < 8 ? 2 + roll : 1;
+}
+
 // A town of 8 by 8 rooms can always be written with a letter for each cell of each design, and a
 // repeat of at most 8 characters for each room.
 static void check_town_uses_repeats(int side, int designs) {
-  size_t area = (size_t)side * side;
-  blueprint_PartOrNone *cells = malloc(area * sizeof *cells);
-  CHECK(cells);
-  for (size_t i = 0; i < area; i++) {
-    int x = i % side, y = i / side;
-    uint32_t roll = scramble(scramble(x / 8, y / 8) % designs, y % 8 * 8 + x % 8) % 40;
-    cells[i] = part(x % 8 == 0 || y % 8 == 0 ? 0 : roll < 8 ? 2 + roll : 1, blueprint_Facing_north);
-  }
-
-  blueprint_Text code =
-      round_trip(&(blueprint_Building){.width = side, .height = side, .cells = {cells, area, 0}});
-  printf("A town of side %d with %d designs takes %zu characters.\n", side, designs, code.size);
-  CHECK(code.size <= 64 * designs + 8 * (area / 64));
-  blueprint_drop_Text(&code);
-  free(cells);
+  Grid grid = {.side = side, .kind_at = town, .settings = &designs};
+  size_t characters = cost_of(grid).characters;
+  printf("A town of side %d with %d designs takes %zu characters.\n", side, designs, characters);
+  CHECK(characters <= 64 * designs + 8 * ((size_t)side * side / 64));
 }
 
 static void test_large_towns_keep_their_repeats(void) {
