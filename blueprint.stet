@@ -285,10 +285,8 @@ export fn browse(pasted: [u8], limits: Limits) -> Browsed fails Refusal {
     invariant budget_spent(listed, limits) <= budget.total_chosen(costs, chosen[..at])
 
     contents = if chosen[at] { look_into(entry, limits) } else { :refused(:too_much_work) }
-    next = BrowsedEntry { entry, contents }
     proof budget.total_chosen_grows(costs, chosen, at)
-    proof spending_grows(listed, next, limits)
-    listed.push(next)
+    listed.push(BrowsedEntry { entry, contents })
   }
 
   Browsed { entries: listed, damaged_words: gathered.damaged_words }
@@ -386,12 +384,4 @@ spec fn budget_spent(entries: [BrowsedEntry], limits: Limits) -> Int {
     is_passed_over = listed.contents == :refused(:too_much_work)
     if is_passed_over { 0 } else { share_of_budget(listed.entry, limits) }
   })
-}
-
-proof fn spending_grows(listed: [BrowsedEntry], next: BrowsedEntry, limits: Limits) {
-  spec is_passed_over = next.contents == :refused(:too_much_work)
-
-  claim budget_spent(listed + [next], limits)
-    == budget_spent(listed, limits)
-      + if is_passed_over { 0 } else { share_of_budget(next.entry, limits) }
 }

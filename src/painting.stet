@@ -95,7 +95,6 @@ pub fn Painting.fills(self, grid: Grid) -> List<Fill> {
   for at, layer in @layers {
     invariant fills == joined(@layers[..at])
 
-    proof layers_join(self, grid, at + 1)
     fills.extend(layer.fills)
   }
 
