@@ -314,8 +314,8 @@ can't change that. It doesn't find everything, and these are its limits:
   where 43,000 would do.
 - **A large grid with many repeats is painted in bands of rows,** and no rectangle crosses from one
   to the next. That costs some bases of rooms nearly 7% in length, and it may cost others more.
-- **A block that's rare can be missed among many that look like it,** since the search remembers only
-  the last 16 places where it saw each corner of a block.
+- **A block that's rare can be missed among many that look like it,** since the search remembers
+  only the last 16 places where it saw each corner of a block.
 
 ## Try the demo
 hosts/c/demo.c is a small caller that reads and prints buildings as text.
